@@ -1,0 +1,83 @@
+// The time from one visit to the next.
+import time { Date }
+
+pub type Count = Int where it >= 1
+pub type Unit = day | week | month | year
+
+// Written as "2 weeks" or "1 year".
+pub data Interval { count: Count, unit: Unit }
+
+// Returns the date one interval after `start`, or none if that is after the year 9999. In a month
+// too short for the day, it is the month's last day.
+pub fn Interval.after(self, start: Date) -> Date? {
+  claim if result is some(date) { start < date and @spans(start, date, 1) }
+  claim every date: Date {
+    if @spans(start, date, 1) { result == date }
+  }
+
+  match @unit {
+    :day => start.plus_days(@count)
+    :week => start.plus_days(try @count.checked_mul(7))
+    :month => start.plus_months(@count)
+    :year => start.plus_months(try @count.checked_mul(12))
+  }
+}
+
+// Whether `date` is `first` or a whole number of intervals after it. Months always count from
+// `first`, so a monthly date on the 31st returns to the 31st after February.
+pub fn Interval.lands_on(self, first: Date, date: Date) -> Bool {
+  claim result == any times: Int { times >= 0 and @spans(first, date, times) }
+
+  if date < first { return false }
+  units = whole_units(@unit, first, date) else return false
+  times = divide_exactly(units, @count) else return false
+  prove times >= 0 and @spans(first, date, times)
+  true
+}
+
+// Whether `end` is exactly `times` intervals after `start`.
+pub spec fn Interval.spans(self, start: Date, end: Date, times: Int) -> Bool {
+  days = time.epoch_day(end) - time.epoch_day(start)
+  months = (end.year - start.year) * 12 + end.month - start.month
+  is_same_day = end.day == min(start.day, time.month_length(end.year, end.month))
+  units = times * @count
+  match @unit {
+    :day => days == units
+    :week => days == 7 * units
+    :month => months == units and is_same_day
+    :year => months == 12 * units and is_same_day
+  }
+}
+
+// Returns the time from `start` to `end`, if it's a whole number of units.
+fn whole_units(unit: Unit, start: Date, end: Date) -> Int? {
+  match unit {
+    :day => time.days_between(start, end)
+    :week => divide_exactly(time.days_between(start, end), 7)
+    :month => whole_months(start, end)
+    :year => divide_exactly(try whole_months(start, end), 12)
+  }
+}
+
+fn whole_months(start: Date, end: Date) -> Int? {
+  if end != end.with_day(start.day) { return none }
+  (end.year - start.year) * 12 + end.month - start.month
+}
+
+fn divide_exactly(number: Int, divisor: Count) -> Int? {
+  if number % divisor == 0 { number / divisor } else { none }
+}
+
+pub Interval is Shown {
+  fn text(self) -> Text { "{@count} {@unit.name}{if @count == 1 { "" } else { "s" }}" }
+}
+
+pub Interval is FromText {
+  misfit = "must be a number of days, weeks, months or years, such as 2 weeks"
+
+  fn read(text: Str) -> Interval? {
+    (digits, word) = text.cut(' ')
+    count = try Count.of(try digits.parse_digits(10))
+    Interval { count, unit: try Unit.from_name((try word).trim_suffix("s")) }
+  }
+}
