@@ -1,6 +1,8 @@
 // Short ways for tests to write values.
 import time { Date }
 import ./interval { Interval }
+import ./name { Name }
+import ./rule { Repeat, Rule }
 import ./season { Season }
 
 pub fn date(text: Str) -> Date { Date.parse(text) else panic("a test has a bad date") }
@@ -9,4 +11,24 @@ pub fn season_of(text: Str) -> Season { Season.read(text) else panic("a test has
 
 pub fn interval_of(text: Str) -> Interval {
   Interval.read(text) else panic("a test has a bad interval")
+}
+
+pub fn name_of(text: Str) -> Name { Name.of(text) else panic("a test has a blank name") }
+
+// A rule for mowing the paths at the site "Meadow".
+pub fn mowing(repeat: Repeat, interval: Str, first: Str, season: Str = "01-01..12-31") -> Rule {
+  Rule {
+    site: name_of("Meadow"),
+    task: name_of("Paths"),
+    work: :mowing,
+    repeat,
+    interval: interval_of(interval),
+    first: date(first),
+    season: season_of(season),
+  }
+}
+
+// Most tests are set in 2027, so that year is left out.
+pub fn dates_text(dates: [Date]) -> Text {
+  dates.map(day => "{day}".replace("2027-", "")).join(" ")
 }
