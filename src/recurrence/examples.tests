@@ -1,5 +1,6 @@
 // Short ways for tests to write values.
 import time { Date }
+import ./closure { Closure }
 import ./interval { Interval }
 import ./name { Name }
 import ./rule { Repeat, Rule }
@@ -31,4 +32,9 @@ pub fn mowing(repeat: Repeat, interval: Str, first: Str, season: Str = "01-01..1
 // Most tests are set in 2027, so that year is left out.
 pub fn dates_text(dates: [Date]) -> Text {
   dates.map(day => "{day}".replace("2027-", "")).join(" ")
+}
+
+// A closure that bars mowing at the site "Meadow".
+pub fn closed(first: Str, last: Str) -> Closure {
+  Closure { site: name_of("Meadow"), bars: :mowing, first: date(first), last: date(last) }
 }
