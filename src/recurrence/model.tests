@@ -1,0 +1,163 @@
+// Compares `plan` with a model that is written from the spec and shares no logic with it. Where
+// `plan` walks through the days, the model lists the occurrences and then moves each one.
+import time { Date }
+import ./closure { Barred, Closure }
+import ./examples { date, name_of }
+import ./interval { Interval, Unit }
+import ./rule { Repeat, Rule, Work }
+import ./schedule { Schedule, Visit, plan }
+import ./season { Season, all_year }
+
+// Days from an origin. The range takes in two new years and a leap day.
+type Offset = Int where 0 <= it <= 450
+type Length = Int where 0 <= it <= 90
+type SmallCount = Int where 1 <= it <= 10
+
+data RuleSketch { work: Work, repeat: Repeat, count: SmallCount, unit: Unit, season: Season? }
+data ClosureSketch { is_elsewhere: Bool, bars: Barred, first: Offset, length: Length }
+
+fn plus(day: Date, days: Int) -> Date { day.plus_days(days) else panic("tests stay near 2027") }
+
+fn on(offset: Int) -> Date { plus(date("2027-12-29"), offset) }
+
+fn advance(start: Date, interval: Interval, times: Int) -> Date {
+  units = interval.count * times
+  match interval.unit {
+    :day => plus(start, units)
+    :week => plus(start, units * 7)
+    :month => start.plus_months(units) else panic("tests stay near 2027")
+    :year => start.plus_months(units * 12) else panic("tests stay near 2027")
+  }
+}
+
+fn is_in_season(season: Season, day: Date) -> Bool {
+  first = season.first.month * 100 + season.first.day
+  last = season.last.month * 100 + season.last.day
+  number = day.month * 100 + day.day
+  if first <= last { first <= number <= last } else { not (last < number < first) }
+}
+
+// Returns the day on which work that is due on `due` gets done, or some day after `through`.
+fn deferred(rule: Rule, closures: [Closure], due: Date, today: Date, through: Date) -> Date {
+  relevant = closures.filter(closure => {
+    "{closure.site}" == "{rule.site}" and ["all", rule.work.name].has(closure.bars.name)
+  })
+
+  var day = if due < today { today } else { due }
+  while day <= through {
+    if relevant.first_where(closure => closure.first <= day <= closure.last) is some(closure) {
+      day = plus(closure.last, 1)
+    } else if not is_in_season(rule.season, day) {
+      day = plus(day, 1)
+    } else {
+      break
+    }
+  }
+
+  day
+}
+
+fn model(rule: Rule, done: Date?, closures: [Closure], today: Date, through: Date) -> Schedule {
+  var moves = List<(Date, Date)>()  // Each is a due date and the day that it moves to.
+  match rule.repeat {
+    :fixed => {
+      var times = 0, due = rule.first
+      while due <= through {
+        is_settled = done is some(day) and due <= day
+        if is_in_season(rule.season, due) and not is_settled {
+          moves.push((due, deferred(rule, closures, due, today, through)))
+        }
+
+        times += 1
+        due = advance(rule.first, rule.interval, times)
+      }
+    }
+    :after_done => {
+      var due = done.map(day => advance(day, rule.interval, 1)) else rule.first
+      while due <= through {
+        day = deferred(rule, closures, due, today, through)
+        moves.push((due, day))
+        due = advance(day, rule.interval, 1)
+      }
+    }
+  }
+
+  var visits = List<Visit>(), waiting = List<Date>()
+  for day, merged in moves.group_by(move => move.1) {
+    due_dates = merged.map(move => move.0)
+    if day > through { waiting += due_dates } else { visits.push(Visit { date: day, due_dates }) }
+  }
+
+  Schedule { visits, waiting }
+}
+
+fn rule_from(sketch: RuleSketch, first: Date) -> Rule {
+  Rule {
+    site: name_of("Meadow"),
+    task: name_of("Paths"),
+    work: sketch.work,
+    repeat: sketch.repeat,
+    interval: Interval { count: sketch.count, unit: sketch.unit },
+    first,
+    season: sketch.season else all_year,
+  }
+}
+
+fn closure_from(sketch: ClosureSketch) -> Closure {
+  Closure {
+    site: name_of(if sketch.is_elsewhere { "Pond" } else { "Meadow" }),
+    bars: sketch.bars,
+    first: on(sketch.first),
+    last: on(sketch.first + sketch.length),
+  }
+}
+
+test "a plan matches the model" (
+  sketch: RuleSketch,
+  spans: List<ClosureSketch>,
+  first: Offset,
+  done: Offset?,
+  today: Offset,
+  days_ahead: Offset,
+) {
+  rule = rule_from(sketch, on(first))
+  closures = spans.map(closure_from)
+  last_done = done.map(offset => on(offset))
+  through = on(today + days_ahead)
+  expect plan(rule, last_done, closures, on(today), through)
+    == model(rule, last_done, closures, on(today), through)
+}
+
+test "making the first visit on its day leaves the rest of the plan as it was" (
+  sketch: RuleSketch,
+  spans: List<ClosureSketch>,
+  today: Offset,
+) {
+  rule = rule_from(sketch, on(0))
+  closures = spans.map(closure_from)
+  before = plan(rule, none, closures, on(today), on(800))
+  made = before.visits.first() else return
+  after = plan(rule, made.date, closures, made.date, on(800))
+  expect after.visits == before.visits[1..] and after.waiting == before.waiting
+}
+
+test "every way of closing days in a short stretch matches the model" {
+  sketch = RuleSketch {
+    work: :mowing,
+    repeat: each(Repeat.all),
+    count: each(1, 2, 3),
+    unit: :day,
+    season: Season.read(each("01-01..12-31", "12-30..01-04", "01-02..12-30")),
+  }
+
+  rule = rule_from(sketch, on(0))
+  for pattern in 0..256 {
+    var closures = List<Closure>()
+    for offset in 0..8 {
+      if ((pattern >> offset) & 1) == 0 { continue }
+      closures.push(Closure { site: rule.site, bars: :all, first: on(offset), last: on(offset) })
+    }
+
+    expect plan(rule, none, closures, on(0), on(9)) == model(rule, none, closures, on(0), on(9))
+  }
+}
