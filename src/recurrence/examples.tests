@@ -1,5 +1,6 @@
 // Short ways for tests to write values.
 import time { Date }
+import ./calendar { Completion }
 import ./closure { Closure }
 import ./interval { Interval }
 import ./name { Name }
@@ -37,4 +38,8 @@ pub fn dates_text(dates: [Date]) -> Text {
 // A closure that bars mowing at the site "Meadow".
 pub fn closed(first: Str, last: Str) -> Closure {
   Closure { site: name_of("Meadow"), bars: :mowing, first: date(first), last: date(last) }
+}
+
+pub fn completed(site: Str, task: Str, day: Str) -> Completion {
+  Completion { site: name_of(site), task: name_of(task), date: date(day) }
 }
