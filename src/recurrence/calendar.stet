@@ -1,4 +1,5 @@
 // The library's way in: plans every task from the rules, completed work and closures.
+import csv
 import time { Date }
 import ./closure { Closure }
 import ./name { Name }
@@ -6,6 +7,8 @@ import ./rule { Rule }
 import ./schedule { Schedule, Visit, plan }
 
 pub data Completion { site: Name, task: Name, date: Date }
+
+pub Completion is csv.Csv
 
 // All that is known about the sites. Completions and closures can be in any order.
 pub data Records {

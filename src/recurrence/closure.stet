@@ -1,4 +1,5 @@
 // Nesting closures: spans of dates when certain work is barred at a site.
+import csv
 import time { Date }
 import ./name { Name }
 import ./rule { Rule, Work }
@@ -8,6 +9,8 @@ pub type Barred = mowing | inspection | all
 // Both `first` and `last` are closed days.
 pub data Closure { site: Name, bars: Barred, first: Date, last: Date }
   where first <= last, "the closure ends before it begins"
+
+pub Closure is csv.Csv
 
 table covers(barred: Barred, work: Work) -> Bool {
   :all        | _           => true

@@ -1,4 +1,5 @@
 // Rules, which say when a task falls due. They know nothing of closures.
+import csv
 import time { Date }
 import ./interval { Interval }
 import ./name { Name }
@@ -20,6 +21,8 @@ pub data Rule {
   first: Date,
   season: Season = all_year,
 }
+
+pub Rule is csv.Csv
 
 // Whether the task falls due on `date`, given the day it was last done. Doing a job settles all
 // that was due up to that day.

@@ -41,9 +41,10 @@ pub Season is Shown {
 }
 
 pub Season is FromText {
-  misfit = "must be a season such as 03-01..10-31"
+  misfit = "must be a season such as 03-01..10-31, or all year"
 
   fn read(text: Str) -> Season? {
+    if text == "all year" { return all_year }
     (first, last) = text.cut_text("..")
     Season { first: try read_month_day(first), last: try read_month_day(try last) }
   }

@@ -1,0 +1,57 @@
+import ./recurrence/examples { closed, completed, mowing }
+
+const rules_header = "site,task,work,repeat,interval,first,season\n"
+
+fn rule_error(row: Str) -> Text {
+  _ = read_rules(rules_header + row) catch e { return "{e}" }
+  "accepted"
+}
+
+fn closures_error(text: Str) -> Text {
+  _ = read_closures(text) catch e { return "{e}" }
+  "accepted"
+}
+
+test "rules are read" {
+  rows = """
+    Meadow,Paths,mowing,fixed,2 weeks,2027-03-01,03-01..10-31
+    Meadow, Paths, mowing, after_done, 1 month, 2027-03-02, all year
+    """
+
+  expect read_rules(rules_header + rows) == [
+    mowing(:fixed, "2 weeks", "2027-03-01", "03-01..10-31"),
+    mowing(:after_done, "1 month", "2027-03-02"),
+  ]
+}
+
+test "a spreadsheet's export is read, with its own column order, notes and blank rows" {
+  text = "\u{feff}date,note,site,task\r\n2027-03-02,wet,\"Pond, east\",Paths\r\n,,,\r\n"
+  expect read_completions(text) == [completed("Pond, east", "Paths", "2027-03-02")]
+}
+
+test "closures are read" {
+  expect read_closures("site,bars,first,last\nMeadow,mowing,2027-04-01,2027-04-01")
+    == [closed("2027-04-01", "2027-04-01")]
+}
+
+test "a bad cell is reported with its line and column" {
+  expect rule_error(" ,Paths,mowing,fixed,1 week,2027-03-01,all year")
+    == "site: can't be blank, on line 2"
+  expect rule_error("A,Paths,mow,fixed,1 week,2027-03-01,all year")
+    == "work: must be one of the allowed values (mowing, inspection), on line 2"
+  expect rule_error("A,Paths,mowing,fixed,0 days,2027-03-01,all year")
+    == "interval: must be a number of days, weeks, months or years, such as 2 weeks, on line 2"
+  expect rule_error("A,Paths,mowing,fixed,1 week,2027-02-29,all year")
+    == "first: must be a date, such as 2026-01-02, on line 2"
+  expect rule_error("A,Paths,mowing,fixed,1 week,2027-03-01,")
+    == "season: must be a season such as 03-01..10-31, or all year, on line 2"
+}
+
+test "a closure that ends before it begins is refused" {
+  expect closures_error("site,bars,first,last\nMeadow,all,2027-04-02,2027-04-01")
+    == "the closure ends before it begins, on line 2"
+}
+
+test "an empty file or one of another kind isn't taken to mean that nothing is closed" {
+  expect closures_error(each("", "site,task,date\n")).contains("no column")
+}
