@@ -1,6 +1,9 @@
 // Plans the visits of one task.
 import time { Date }
 import ./closure { Closure }
+import ./guarantees {
+  are_allowed, are_distinct, are_prompt, can_work, done_after, is_all_due, must_wait, take_all_due,
+}
 import ./rule { Rule }
 
 // One trip to the site, which does the work of every date in `due_dates`. Those are in order.
@@ -25,8 +28,47 @@ pub fn plan(
   today: Date,
   through: Date,
 ) -> Schedule {
+  claim are_allowed(result.visits, rule, closures, today)
+  claim every visit in result.visits { visit.date <= through }
+  claim are_prompt(result.visits, rule, closures, today)
+  claim must_wait(result.waiting, rule, closures, today, through)
+  claim are_distinct(result.visits)
+  claim take_all_due(result.visits, rule, last_done)
+  claim is_all_due(
+    result.waiting,
+    rule,
+    done_after(result.visits, result.visits.size, last_done),
+    through,
+  )
+
   var visits = List<Visit>(), waiting = List<Date>(), done = last_done
-  for day in (last_done else rule.first).through(through) {
+  start = last_done else rule.first
+  for at, day in start.through(through) {
+    invariant done == done_after(visits, visits.size, last_done)
+    invariant every visit in visits {
+      time.days_between(start, visit.date) < at and visit.date <= through
+    }
+
+    invariant are_allowed(visits, rule, closures, today)
+    invariant are_prompt(visits, rule, closures, today)
+    invariant are_distinct(visits)
+    invariant take_all_due(visits, rule, last_done)
+    invariant every i in 0..waiting.size {
+      every j in 0..i { waiting[j] < waiting[i] }
+    }
+
+    invariant every other: Date {
+      waiting.has(other) == (time.days_between(start, other) < at and rule.is_due(other, done))
+    }
+
+    invariant every due in waiting {
+      every other: Date {
+        if due <= other and time.days_between(start, other) < at {
+          not can_work(rule, closures, today, other)
+        }
+      }
+    }
+
     if rule.is_due(day, done) { waiting.push(day) }
     if not waiting.is_empty() and is_workable(rule, closures, today, day) {
       visits.push(Visit { date: day, due_dates: replace(edit waiting, []) })
@@ -38,5 +80,7 @@ pub fn plan(
 }
 
 fn is_workable(rule: Rule, closures: [Closure], today: Date, day: Date) -> Bool {
+  claim result == can_work(rule, closures, today, day)
+
   day >= today and rule.season.has(day) and not closures.any(closure => closure.forbids(rule, day))
 }

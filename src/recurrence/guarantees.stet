@@ -1,0 +1,68 @@
+// What a schedule promises, in the terms that the claims on `plan` and `calendar` use.
+import time { Date }
+import ./closure { Closure }
+import ./rule { Rule }
+import ./schedule { Visit }
+
+pub spec fn can_work(rule: Rule, closures: [Closure], today: Date, day: Date) -> Bool {
+  day >= today
+    and rule.season.has(day)
+    and every closure in closures { not closure.forbids(rule, day) }
+}
+
+// Each visit is on a day when the work is allowed.
+pub spec fn are_allowed(visits: [Visit], rule: Rule, closures: [Closure], today: Date) -> Bool {
+  every visit in visits { can_work(rule, closures, today, visit.date) }
+}
+
+// No visit could have been made sooner for any of its due dates.
+pub spec fn are_prompt(visits: [Visit], rule: Rule, closures: [Closure], today: Date) -> Bool {
+  every visit in visits {
+    every due in visit.due_dates {
+      every day: Date {
+        if due <= day < visit.date { not can_work(rule, closures, today, day) }
+      }
+    }
+  }
+}
+
+// None of this work could have been done by `through`.
+pub spec fn must_wait(
+  waiting: [Date],
+  rule: Rule,
+  closures: [Closure],
+  today: Date,
+  through: Date,
+) -> Bool {
+  every due in waiting {
+    every day: Date {
+      if due <= day <= through { not can_work(rule, closures, today, day) }
+    }
+  }
+}
+
+// No two visits share a day, and none is without work to do.
+pub spec fn are_distinct(visits: [Visit]) -> Bool {
+  every i in 0..visits.size {
+    visits[i].due_dates.size > 0 and every j in 0..i { visits[j].date < visits[i].date }
+  }
+}
+
+// The day that the job was last done, once the first `count` visits have been made.
+pub spec fn done_after(visits: [Visit], count: Int, last_done: Date?) -> Date? {
+  if 1 <= count <= visits.size { visits[count - 1].date } else { last_done }
+}
+
+// `dates` has each date up to `end` that has fallen due since `done`, once and in order.
+pub spec fn is_all_due(dates: [Date], rule: Rule, done: Date?, end: Date) -> Bool {
+  (every i in 0..dates.size {
+    every j in 0..i { dates[j] < dates[i] }
+  }) and every day: Date { dates.has(day) == (day <= end and rule.is_due(day, done)) }
+}
+
+// Each visit takes in exactly what has fallen due since the one before.
+pub spec fn take_all_due(visits: [Visit], rule: Rule, last_done: Date?) -> Bool {
+  every i in 0..visits.size {
+    is_all_due(visits[i].due_dates, rule, done_after(visits, i, last_done), visits[i].date)
+  }
+}
