@@ -2,6 +2,7 @@
 import csv
 import time { Date }
 import ./closure { Closure }
+import ./guarantees { can_work, keeps_promises }
 import ./name { Name }
 import ./rule { Rule }
 import ./schedule { Schedule, Visit, plan }
@@ -19,7 +20,7 @@ pub data Records {
 
 // It has one task for each rule, in the rules' order.
 pub data Calendar { tasks: List<PlannedTask> }
-pub data PlannedTask { rule: Rule, schedule: Schedule }
+pub data PlannedTask { rule: Rule, last_done: Date?, schedule: Schedule }
 pub data Entry { rule: read Rule, visit: read Visit }
 
 // Two rules for one task would book it twice, and neither would merge with the other.
@@ -35,6 +36,29 @@ pub fn task_key(site: Name, task: Name) -> TaskKey { TaskKey { site: site.key, t
 
 // Plans from `today` up to and including `through`. Completions dated after today don't count.
 pub fn Records.calendar(self, today: Date, through: Date) -> Calendar fails DuplicateTask {
+  claim fails == has_duplicate(@rules)
+  claim if succeeds { result.tasks.map(task => task.rule) == @rules }
+  claim if succeeds {
+    every task in result.tasks {
+      is_latest(task.last_done, @completions, task_key(task.rule.site, task.rule.task), today)
+        and keeps_promises(task.schedule, task.rule, task.last_done, @closures, today, through)
+    }
+  }
+
+  // No visit lands in a closure. The claim above implies this, but this relies on no definition.
+  claim if succeeds {
+    every task in result.tasks {
+      every closure in @closures {
+        if closure.site.key == task.rule.site.key
+            and (closure.bars is :all or closure.bars.name == task.rule.work.name) {
+          every visit in task.schedule.visits {
+            visit.date < closure.first or visit.date > closure.last
+          }
+        }
+      }
+    }
+  }
+
   refuse_duplicates(@rules)
   last_done = latest_completions(@completions, today)
   closures_by_site = @closures.group_by(closure => closure.site.key)
@@ -43,7 +67,13 @@ pub fn Records.calendar(self, today: Date, through: Date) -> Calendar fails Dupl
   for rule in @rules {
     done = last_done.get(task_key(rule.site, rule.task))
     closures = closures_at(closures_by_site, rule.site)
-    tasks.push(PlannedTask { rule, schedule: plan(rule, done, closures, today, through) })
+    schedule = plan(rule, done, closures, today, through)
+    prove every day: Date {
+      can_work(rule, closures, today, day) == can_work(rule, @closures, today, day)
+    }
+
+    prove keeps_promises(schedule, rule, done, @closures, today, through)
+    tasks.push(PlannedTask { rule, last_done: done, schedule })
   }
 
   Calendar { tasks }
@@ -60,7 +90,17 @@ pub fn Calendar.entries(self) -> List<Entry> {
   entries
 }
 
+spec fn has_duplicate(rules: [Rule]) -> Bool {
+  any i in 0..rules.size {
+    any j in 0..i {
+      rules[i].site.key == rules[j].site.key and rules[i].task.key == rules[j].task.key
+    }
+  }
+}
+
 fn refuse_duplicates(rules: [Rule]) {
+  claim fails == has_duplicate(rules)
+
   var seen = Set<TaskKey>()
   for rule in rules {
     if not seen.add(task_key(rule.site, rule.task)) {
@@ -69,9 +109,30 @@ fn refuse_duplicates(rules: [Rule]) {
   }
 }
 
+// `latest` is the last day up to today on which the task was done, or none if there isn't one.
+spec fn is_latest(latest: Date?, completions: [Completion], key: TaskKey, today: Date) -> Bool {
+  match latest {
+    none => every done in completions { not counts_for(done, key, today) }
+    some(date) => (any done in completions { counts_for(done, key, today) and done.date == date })
+      and every done in completions {
+        if counts_for(done, key, today) { done.date <= date }
+      }
+  }
+}
+
+spec fn counts_for(done: Completion, key: TaskKey, today: Date) -> Bool {
+  done.site.key == key.site and done.task.key == key.task and done.date <= today
+}
+
 fn latest_completions(completions: [Completion], today: Date) -> Map<TaskKey, Date> {
+  claim every key: TaskKey { is_latest(result.get(key), completions, key, today) }
+
   var latest = Map<TaskKey, Date>()
-  for completion in completions {
+  for at, completion in completions {
+    invariant every other: TaskKey {
+      is_latest(latest.get(other), completions[..at], other, today)
+    }
+
     if completion.date > today { continue }
     key = task_key(completion.site, completion.task)
     if latest.get(key) is some(date) and date >= completion.date { continue }

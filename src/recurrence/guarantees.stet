@@ -2,7 +2,25 @@
 import time { Date }
 import ./closure { Closure }
 import ./rule { Rule }
-import ./schedule { Visit }
+import ./schedule { Schedule, Visit }
+
+pub spec fn keeps_promises(
+  schedule: Schedule,
+  rule: Rule,
+  last_done: Date?,
+  closures: [Closure],
+  today: Date,
+  through: Date,
+) -> Bool {
+  visits = schedule.visits
+  are_allowed(visits, rule, closures, today)
+    and (every visit in visits { visit.date <= through })
+    and are_prompt(visits, rule, closures, today)
+    and must_wait(schedule.waiting, rule, closures, today, through)
+    and are_distinct(visits)
+    and take_all_due(visits, rule, last_done)
+    and is_all_due(schedule.waiting, rule, done_after(visits, visits.size, last_done), through)
+}
 
 pub spec fn can_work(rule: Rule, closures: [Closure], today: Date, day: Date) -> Bool {
   day >= today
@@ -27,7 +45,7 @@ pub spec fn are_prompt(visits: [Visit], rule: Rule, closures: [Closure], today: 
 }
 
 // None of this work could have been done by `through`.
-pub spec fn must_wait(
+spec fn must_wait(
   waiting: [Date],
   rule: Rule,
   closures: [Closure],
@@ -54,7 +72,7 @@ pub spec fn done_after(visits: [Visit], count: Int, last_done: Date?) -> Date? {
 }
 
 // `dates` has each date up to `end` that has fallen due since `done`, once and in order.
-pub spec fn is_all_due(dates: [Date], rule: Rule, done: Date?, end: Date) -> Bool {
+spec fn is_all_due(dates: [Date], rule: Rule, done: Date?, end: Date) -> Bool {
   (every i in 0..dates.size {
     every j in 0..i { dates[j] < dates[i] }
   }) and every day: Date { dates.has(day) == (day <= end and rule.is_due(day, done)) }

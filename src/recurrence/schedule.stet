@@ -2,7 +2,7 @@
 import time { Date }
 import ./closure { Closure }
 import ./guarantees {
-  are_allowed, are_distinct, are_prompt, can_work, done_after, is_all_due, must_wait, take_all_due,
+  are_allowed, are_distinct, are_prompt, can_work, done_after, keeps_promises, take_all_due,
 }
 import ./rule { Rule }
 
@@ -28,18 +28,7 @@ pub fn plan(
   today: Date,
   through: Date,
 ) -> Schedule {
-  claim are_allowed(result.visits, rule, closures, today)
-  claim every visit in result.visits { visit.date <= through }
-  claim are_prompt(result.visits, rule, closures, today)
-  claim must_wait(result.waiting, rule, closures, today, through)
-  claim are_distinct(result.visits)
-  claim take_all_due(result.visits, rule, last_done)
-  claim is_all_due(
-    result.waiting,
-    rule,
-    done_after(result.visits, result.visits.size, last_done),
-    through,
-  )
+  claim keeps_promises(result, rule, last_done, closures, today, through)
 
   var visits = List<Visit>(), waiting = List<Date>(), done = last_done
   start = last_done else rule.first
