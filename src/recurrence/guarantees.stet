@@ -84,3 +84,61 @@ pub spec fn take_all_due(visits: [Visit], rule: Rule, last_done: Date?) -> Bool 
     is_all_due(visits[i].due_dates, rule, done_after(visits, i, last_done), visits[i].date)
   }
 }
+
+// A fixed rule's dates don't depend on the closures: the schedule lists a date if and only if the
+// rule alone makes it due. If that day is open, it has its own visit, whatever was deferred before.
+pub proof fn fixed_dates_never_shift(
+  schedule: Schedule,
+  rule: Rule,
+  last_done: Date?,
+  closures: [Closure],
+  today: Date,
+  through: Date,
+  day: Date,
+) {
+  require rule.repeat is :fixed
+  require keeps_promises(schedule, rule, last_done, closures, today, through)
+
+  spec visits = schedule.visits
+  spec is_on_beat = rule.interval.lands_on(rule.first, day) and rule.season.has(day)
+  spec is_settled = last_done is some(done) and day <= done
+  spec is_due = is_on_beat and not is_settled and day <= through
+
+  claim is_due == (schedule.waiting.has(day) or any visit in visits { visit.due_dates.has(day) })
+  claim if is_due and can_work(rule, closures, today, day) {
+    any visit in visits { visit.date == day and visit.due_dates.has(day) }
+  }
+
+  prove every i in 0..visits.size { visits[i].due_dates.has(visits[i].due_dates[0]) }
+  prove if last_done is some(done) {
+    every i in 0..visits.size { done < visits[i].date }
+  }
+
+  // A due date belongs to the first visit that isn't before it.
+  if visits.find_where(visit => visit.date >= day) is some(at) {
+    prove if is_due { visits[at].due_dates.has(day) }
+  } else {
+    prove if is_due { schedule.waiting.has(day) }
+  }
+}
+
+// No due date is counted twice, whatever the kind of rule.
+pub proof fn no_date_is_repeated(
+  schedule: Schedule,
+  rule: Rule,
+  last_done: Date?,
+  closures: [Closure],
+  today: Date,
+  through: Date,
+  day: Date,
+) {
+  require keeps_promises(schedule, rule, last_done, closures, today, through)
+
+  spec visits = schedule.visits
+
+  claim every i in 0..visits.size {
+    if visits[i].due_dates.has(day) {
+      not schedule.waiting.has(day) and every j in 0..i { not visits[j].due_dates.has(day) }
+    }
+  }
+}

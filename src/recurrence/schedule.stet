@@ -16,7 +16,11 @@ pub data Schedule { visits: List<Visit>, waiting: List<Date> }
 pub fn Visit.is_regular(self) -> Bool { @due_dates.has(@date) }
 
 // Returns the missed dates that this visit stands in for.
-pub fn Visit.replaces(self) -> List<Date> { @due_dates.filter(due => due != @date) }
+pub fn Visit.replaces(self) -> List<Date> {
+  claim every day: Date { result.has(day) == (@due_dates.has(day) and day != @date) }
+
+  @due_dates.filter(due => due != @date)
+}
 
 // Plans a task from `today` up to and including `through`, supposing that each visit is made on
 // its day. Work that is overdue, closed off or out of season piles up until a day when it can be
