@@ -1,0 +1,35 @@
+#!/bin/sh
+# Runs the built program, $PROGRAM, on a large estate and on the longest possible calendar.
+set -eu
+
+# 10,000 sites each have 5 fortnightly tasks, 10 completions of each and 2 overlapping closures.
+awk 'BEGIN {
+  print "site,task,work,repeat,interval,first,season" > "rules.csv"
+  print "site,task,date" > "done.csv"
+  print "site,bars,first,last" > "closures.csv"
+  for (site = 0; site < 10000; site++) {
+    for (task = 0; task < 5; task++) {
+      print "s" site ",t" task ",mowing,fixed,2 weeks,2026-03-02,03-01..10-31" > "rules.csv"
+      for (month = 1; month <= 10; month++)
+        printf "s%d,t%d,2026-%02d-28\n", site, task, month > "done.csv"
+    }
+    print "s" site ",mowing,2027-04-01,2027-06-30" > "closures.csv"
+    print "s" site ",all,2027-06-01,2027-07-31" > "closures.csv"
+  }
+}'
+"$PROGRAM" rules.csv done.csv closures.csv --today 2027-01-01 --through 2027-12-31 > out
+
+awk '{ count[$2]++ } END { for (day in count) print day, count[day] }' out | sort > counts
+for day in 03-01 03-15 03-29 08-01 08-02 08-16 08-30 09-13 09-27 10-11 10-25; do
+  echo "2027-$day 50000"
+done | diff - counts
+
+# A daily task is closed on all but the last day that a date can name, so one visit replaces the
+# other 3,652,424 days.
+{ head -n 1 rules.csv; echo "s,t,mowing,fixed,1 day,0000-01-01,all year"; } > daily.csv
+{ head -n 1 closures.csv; echo "s,all,0000-01-01,9999-12-30"; } > forever.csv
+head -n 1 done.csv > nothing-done.csv
+"$PROGRAM" daily.csv nothing-done.csv forever.csv --today 0000-01-01 --through 9999-12-31 > out
+[ "$(wc -l < out)" -eq 1 ]
+[ "$(head -c 14 out)" = "Fri 9999-12-31" ]
+[ "$(tr -cd , < out | wc -c)" -eq 3652424 ]
