@@ -13,3 +13,20 @@
 4. A task never has two visits on one day. What was missed merges into one visit, which is also the regular visit if one falls on reopening day.
 5. A closure never shifts a fixed rule's later dates.
 6. A rule that counts from the last visit is next due one interval after the job was done, so finishing late shifts what follows.
+
+## Other rules that a user would notice
+- A fixed rule keeps its beat through the winter. Its dates outside the season are never due, and aren't made up.
+- An `after_done` date that falls outside the season waits for the season to begin.
+- Doing a job settles everything that was due up to that day. Doing a fixed job early doesn't cancel its coming date.
+- Once an `after_done` job has been done, its `first` date no longer matters.
+- A fixed rule with no completions is overdue for all of its dates since `first`.
+- Future visits are planned as if each is made on its day.
+- A deferred visit can fall on any day of the week, and as close as a day to the next regular visit.
+- In a month that is too short, a monthly or yearly date is the month's last day. A fixed rule then returns to its own day.
+- A closure covers only the dates that it gives, and doesn't repeat each year.
+- A completion counts even if it is dated inside a closure or out of season. One dated after today is ignored, with a warning.
+- A closure at a site that has no rule, or a completion of a task that has none, gives a warning on standard error and the calendar is still printed.
+- Names match regardless of case, spaces at either end and how an accent was typed.
+- Visits on the same day are in the order of their rules.
+- `--from` can't be before today, and `--through` can't be before the calendar's first day.
+- CSV columns can be in any order, and extra ones are ignored.
