@@ -40,7 +40,8 @@ pub fn Records.calendar(self, today: Date, through: Date) -> Calendar fails Dupl
   claim if succeeds { result.tasks.map(task => task.rule) == @rules }
   claim if succeeds {
     every task in result.tasks {
-      is_latest(task.last_done, @completions, task_key(task.rule.site, task.rule.task), today)
+      key = TaskKey { site: task.rule.site.key, task: task.rule.task.key }
+      is_latest(task.last_done, @completions, key, today)
         and keeps_promises(task.schedule, task.rule, task.last_done, @closures, today, through)
     }
   }
