@@ -142,3 +142,57 @@ pub proof fn no_date_is_repeated(
     }
   }
 }
+
+// A visit is called regular if and only if its rule makes that very day due.
+pub proof fn regular_visits_follow_the_rule(
+  schedule: Schedule,
+  rule: Rule,
+  last_done: Date?,
+  closures: [Closure],
+  today: Date,
+  through: Date,
+  at: Int,
+) {
+  require keeps_promises(schedule, rule, last_done, closures, today, through)
+  require 0 <= at < schedule.visits.size
+
+  spec visit = schedule.visits[at]
+
+  claim if rule.repeat is :fixed {
+    visit.is_regular() == rule.interval.lands_on(rule.first, visit.date)
+  }
+
+  claim if rule.repeat is :after_done {
+    visit.is_regular() == match done_after(schedule.visits, at, last_done) {
+      some(done) => rule.interval.spans(done, visit.date, 1)
+      none => visit.date == rule.first
+    }
+  }
+}
+
+// A visit only replaces earlier dates that couldn't be kept, and lists them once each, in order. If
+// it replaces none, it's regular, so a line with no note is never a deferred visit.
+pub proof fn only_missed_dates_are_replaced(
+  schedule: Schedule,
+  rule: Rule,
+  last_done: Date?,
+  closures: [Closure],
+  today: Date,
+  through: Date,
+  at: Int,
+) {
+  require keeps_promises(schedule, rule, last_done, closures, today, through)
+  require 0 <= at < schedule.visits.size
+
+  spec visit = schedule.visits[at]
+
+  claim every day in visit.replaces() {
+    day < visit.date and not can_work(rule, closures, today, day)
+  }
+
+  claim every i in 0..visit.replaces().size {
+    every j in 0..i { visit.replaces()[j] < visit.replaces()[i] }
+  }
+
+  claim if visit.replaces().is_empty() { visit.is_regular() }
+}

@@ -13,7 +13,11 @@ pub data Visit { date: Date, due_dates: List<Date> }
 pub data Schedule { visits: List<Visit>, waiting: List<Date> }
 
 // Whether the task was due on the visit's own day. If not, the visit is only there to catch up.
-pub fn Visit.is_regular(self) -> Bool { @due_dates.has(@date) }
+pub fn Visit.is_regular(self) -> Bool {
+  claim result == any due in @due_dates { due == @date }
+
+  @due_dates.has(@date)
+}
 
 // Returns the missed dates that this visit stands in for.
 pub fn Visit.replaces(self) -> List<Date> {

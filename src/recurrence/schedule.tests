@@ -60,6 +60,15 @@ test "a regular visit on reopening day takes in the missed ones" {
   expect dates_text(visit.replaces()) == "03-01 03-15"
 }
 
+test "a visit that only catches up isn't regular, even on the rule's day of the week" {
+  closures = [closed("2027-03-01", "2027-03-21")]
+  [visit] = plan(fortnightly(), none, closures, date("2027-03-01"), date("2027-03-28")).visits
+    else panic("there should be one visit")
+
+  expect visit.date == date("2027-03-22") and not visit.is_regular()
+  expect dates_text(visit.replaces()) == "03-01 03-15"
+}
+
 test "a closure in which nothing was due adds no visit" {
   expect planned(fortnightly(), [closed("2027-03-02", "2027-03-12")], "2027-03-20") == "03-01 03-15"
 }
