@@ -82,13 +82,65 @@ pub fn Records.calendar(self, today: Date, through: Date) -> Calendar fails Dupl
 
 // Returns every visit in date order. Visits on the same day are in the rules' order.
 pub fn Calendar.entries(self) -> List<Entry> {
+  // Each visit is there once, with its own task's rule, and nothing else is.
+  claim is_permutation(result, task_by_task(@tasks))
+  claim every j in 0..result.size {
+    every i in 0..j { result[i].visit.date <= result[j].visit.date }
+  }
+
+  claim every j in 0..result.size {
+    every i in 0..j {
+      if result[i].visit.date == result[j].visit.date {
+        is_in_rule_order(@tasks, result[i], result[j])
+      }
+    }
+  }
+
   var entries = List<Entry>()
-  for task in @tasks {
-    for visit in task.schedule.visits { entries.push(Entry { rule: task.rule, visit }) }
+  for at, task in @tasks {
+    invariant entries == task_by_task(@tasks[..at])
+    invariant every entry in entries {
+      any a in 0..at { is_from(@tasks[a], entry) }
+    }
+
+    invariant every j in 0..entries.size {
+      every i in 0..j { is_in_rule_order(@tasks, entries[i], entries[j]) }
+    }
+
+    for n, visit in task.schedule.visits {
+      invariant entries
+        == task_by_task(@tasks[..at])
+          + task.schedule.visits[..n].map(v => Entry { rule: task.rule, visit: v })
+      invariant every entry in entries {
+        any a in 0..=at { is_from(@tasks[a], entry) }
+      }
+
+      invariant every j in 0..entries.size {
+        every i in 0..j { is_in_rule_order(@tasks, entries[i], entries[j]) }
+      }
+
+      entries.push(Entry { rule: task.rule, visit })
+    }
   }
 
   entries.sort_by_int(entry => entry.visit.date.day_number())
   entries
+}
+
+// Every visit beside its own task's rule: first all of one task's, and then all of the next one's.
+spec fn task_by_task(tasks: [PlannedTask]) -> [Entry] {
+  tasks.flat_map(task => task.schedule.visits.map(visit => Entry { rule: task.rule, visit }))
+}
+
+spec fn is_from(task: PlannedTask, entry: Entry) -> Bool {
+  entry.rule == task.rule and task.schedule.visits.has(entry.visit)
+}
+
+// The task that `first` is from doesn't come after the one that `second` is from.
+spec fn is_in_rule_order(tasks: [PlannedTask], first: Entry, second: Entry) -> Bool {
+  any b in 0..tasks.size {
+    is_from(tasks[b], second) and any a in 0..=b { is_from(tasks[a], first) }
+  }
 }
 
 spec fn has_duplicate(rules: [Rule]) -> Bool {

@@ -59,3 +59,13 @@ test "two rules for one task are refused" {
 test "no rules make an empty calendar" {
   expect listed(Records { rules: [] }, "2027-03-01", "2027-03-31").is_empty()
 }
+
+test "on a busy day, each task's visit comes once, in the rules' order and not their names'" {
+  // A short list may be sorted by another method than a long one.
+  numbers = List.filled_by(each(3, 300), at => 1000 - at)
+  rules = numbers.map(number => Rule { ..paths(), task: name_of("{number}") })
+  expected =
+    ["03-01", "03-11", "03-21"].flat_map(day => { numbers.map(number => "{day} Meadow {number}") })
+
+  expect listed(Records { rules }, "2027-03-01", "2027-03-21") == expected
+}
