@@ -1,8 +1,10 @@
 // The library's way in: plans every task from the rules, completed work and closures.
+part end_to_end
+
 import csv
 import time { Date }
 import ./closure { Closure }
-import ./guarantees { can_work, keeps_promises }
+import ./guarantees { are_distinct, can_work, fixed_dates_never_shift, keeps_promises }
 import ./name { Name }
 import ./rule { Rule }
 import ./schedule { Schedule, Visit, plan }
