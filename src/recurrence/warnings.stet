@@ -2,8 +2,9 @@
 // may cover other people's sites and a log may have retired tasks. But each could be a typing
 // mistake, and a misspelled site would leave its birds unprotected.
 import time { Date }
-import ./calendar { Completion, Records, task_key }
+import ./calendar { Completion, Records, TaskKey, task_key }
 import ./name { Name }
+import ./rule { Rule }
 
 pub type Warning =
   | closure_at_unknown_site(Name)
@@ -12,14 +13,47 @@ pub type Warning =
 
 // An unknown site or task is reported once, however many records name it.
 pub fn find(records: Records, today: Date) -> List<Warning> {
+  // No record is ignored in silence.
+  claim every closure in records.closures {
+    has_site(records.rules, closure.site) or warns_of_site(result, closure.site)
+  }
+
+  claim every done in records.completions {
+    has_task(records.rules, done) or warns_of_task(result, done)
+  }
+
+  claim every done in records.completions {
+    if done.date > today { result.has(:completion_in_future(done)) }
+  }
+
+  // Nor is a real warning buried among false or repeated ones.
+  claim every warning in result { is_true(warning, records, today) }
+  claim has_no_repeats(result)
+
   var warnings = List<Warning>()
   var seen_sites = Set.of(records.rules.map(rule => rule.site.key))
   for closure in records.closures {
+    invariant every site: Name {
+      seen_sites.has(site.key) == (has_site(records.rules, site) or warns_of_site(warnings, site))
+    }
+
+    invariant every warning in warnings { warning is :closure_at_unknown_site(_) }
+    invariant every warning in warnings { is_true(warning, records, today) }
+    invariant has_no_repeats(warnings)
+
     if seen_sites.add(closure.site.key) { warnings.push(:closure_at_unknown_site(closure.site)) }
   }
 
   var seen_tasks = Set.of(records.rules.map(rule => task_key(rule.site, rule.task)))
   for completion in records.completions {
+    invariant every done: Completion {
+      seen_tasks.has(TaskKey { site: done.site.key, task: done.task.key })
+        == (has_task(records.rules, done) or warns_of_task(warnings, done))
+    }
+
+    invariant every warning in warnings { is_true(warning, records, today) }
+    invariant has_no_repeats(warnings)
+
     if seen_tasks.add(task_key(completion.site, completion.task)) {
       warnings.push(:completion_of_unknown_task(completion))
     }
@@ -28,6 +62,58 @@ pub fn find(records: Records, today: Date) -> List<Warning> {
   }
 
   warnings
+}
+
+spec fn has_site(rules: [Rule], site: Name) -> Bool {
+  any rule in rules { rule.site.key == site.key }
+}
+
+spec fn has_task(rules: [Rule], done: Completion) -> Bool {
+  any rule in rules {
+    rule.site.key == done.site.key and rule.task.key == done.task.key
+  }
+}
+
+spec fn is_same_task(a: Completion, b: Completion) -> Bool {
+  a.site.key == b.site.key and a.task.key == b.task.key
+}
+
+spec fn warns_of_site(warnings: [Warning], site: Name) -> Bool {
+  any warning in warnings {
+    warning is :closure_at_unknown_site(other) and other.key == site.key
+  }
+}
+
+spec fn warns_of_task(warnings: [Warning], done: Completion) -> Bool {
+  any warning in warnings {
+    warning is :completion_of_unknown_task(other) and is_same_task(other, done)
+  }
+}
+
+spec fn is_true(warning: Warning, records: Records, today: Date) -> Bool {
+  match warning {
+    :closure_at_unknown_site(site) => not has_site(records.rules, site)
+      and any closure in records.closures { closure.site == site }
+    :completion_of_unknown_task(done) =>
+      not has_task(records.rules, done) and records.completions.has(done)
+    :completion_in_future(done) => done.date > today and records.completions.has(done)
+  }
+}
+
+spec fn has_no_repeats(warnings: [Warning]) -> Bool {
+  every j in 0..warnings.size {
+    every i in 0..j { not is_repeat(warnings[i], warnings[j]) }
+  }
+}
+
+// Both warnings are about the same unknown site or task.
+spec fn is_repeat(a: Warning, b: Warning) -> Bool {
+  match a {
+    :closure_at_unknown_site(site) => b is :closure_at_unknown_site(other) and other.key == site.key
+    :completion_of_unknown_task(done) =>
+      b is :completion_of_unknown_task(other) and is_same_task(other, done)
+    :completion_in_future(_) => false
+  }
 }
 
 pub Warning is Shown {
