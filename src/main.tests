@@ -1,5 +1,8 @@
 // These tests run the real main on a simulated machine.
 import server/scenarios { CommandResult, run_command, start_command, write_file }
+import ./estate { Estate, RuleRow }
+import ./recurrence/examples { date }
+import ./recurrence/model { advance, is_in_season, on }
 
 const demo_rules: [u8] = embed "../demo/rules.csv"
 const demo_done: [u8] = embed "../demo/done.csv"
@@ -126,5 +129,100 @@ test "a damaged file gives a calendar or a refusal, never a crash" (
     write_file(name, damaged)
     outcome = run_command(march)
     expect outcome.exit_code == if outcome.stdout.is_empty() { 2 } else { 0 }
+  })
+}
+
+// Runs the command on a generated estate's three files.
+fn run_on(estate: Estate, from: Date?) -> CommandResult {
+  write_file("rules", estate.rules_file())
+  write_file("done", estate.done_file())
+  write_file("closures", estate.closures_file())
+  var arguments = "rules done closures --today {estate.today()} --through {estate.through()}"
+  if from is some(day) { arguments += " --from {day}" }
+  outcome = run_command(arguments)
+  expect outcome.exit_code == 0
+  outcome
+}
+
+// Columns are at least two spaces apart, and no generated name has two spaces in a row.
+fn printed_rows(stdout: Str) -> List<List<Text>> {
+  stdout.lines().map(line => {
+    line.split_text("  ").filter(cell => not cell.is_blank()).map(cell => "{cell.trim()}")
+  })
+}
+
+// One task's line, as a reader takes it. A line with no date is in the waiting list.
+data PrintedLine { date: Date?, due_dates: List<Date> }
+
+fn lines_of(rule: RuleRow, stdout: Str) -> List<PrintedLine> {
+  names: List<Text> = [
+    rule.site.spelled(rule.spelling),
+    rule.task.spelled(rule.spelling),
+    rule.work.name,
+  ]
+
+  var lines = List<PrintedLine>()
+  for row in printed_rows(stdout) {
+    if row.size == 4 and row[..3] == names {
+      lines.push(PrintedLine { date: none, due_dates: dates_in(row[3]) })
+    } else if row.size >= 4 and row[1..4] == names {
+      day = date(row[0].last_bytes(10))
+      note = if row.size == 5 { row[4] } else { "regular visit" }
+      var due_dates = dates_in(note)
+      if note.starts_with("regular visit") { due_dates.push(day) }
+      lines.push(PrintedLine { date: day, due_dates })
+    }
+  }
+
+  lines
+}
+
+fn dates_in(note: Str) -> List<Date> {
+  note.words().filter_map(word => Date.parse(word.trim_suffix(",")))
+}
+
+// Lists what falls due, given only the rule, the work that was done and the days of the visits.
+fn dates_due(estate: Estate, rule: RuleRow, visit_days: [Date]) -> List<Date> {
+  done = estate.last_done(rule)
+  dates = match rule.repeat {
+    :fixed => List
+      .filled_by(200, times => advance(on(rule.first), rule.interval(), times))
+      .filter(due => {
+        is_in_season(rule.working_season(), due) and not (done is some(day) and due <= day)
+      })
+    :after_done => [done.map(day => advance(day, rule.interval(), 1)) else on(rule.first)]
+      + visit_days.map(day => advance(day, rule.interval(), 1))
+  }
+
+  dates.filter(due => due <= estate.through())
+}
+
+test "no printed visit is in a closure, however the site is spelled" (estate: Estate)
+    with scenarios {
+  scenarios.run(main, autostart: false, () => {
+    stdout = run_on(estate, estate.hidden_days.map(_ => estate.from())).stdout
+    for rule in estate.rules() {
+      days = lines_of(rule, stdout).filter_map(line => line.date)
+      for closure in estate.closures {
+        if closure.site == rule.site and ["all", rule.work.name].has(closure.bars.name) {
+          expect not days.any(day => on(closure.first) <= day <= on(closure.last()))
+        }
+      }
+    }
+  })
+}
+
+test "each due date is printed once, and --from hides only the visits before it" (estate: Estate)
+    with scenarios {
+  scenarios.run(main, autostart: false, () => {
+    whole = run_on(estate, none).stdout
+    shortened = run_on(estate, estate.from()).stdout
+    for rule in estate.rules() {
+      lines = lines_of(rule, whole)
+      expect lines.flat_map(line => line.due_dates)
+        == dates_due(estate, rule, lines.filter_map(line => line.date))
+      expect lines_of(rule, shortened)
+        == lines.filter(line => not (line.date is some(day) and day < estate.from()))
+    }
   })
 }

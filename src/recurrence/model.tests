@@ -18,9 +18,9 @@ data ClosureSketch { is_elsewhere: Bool, bars: Barred, first: Offset, length: Le
 
 fn plus(day: Date, days: Int) -> Date { day.plus_days(days) else panic("tests stay near 2027") }
 
-fn on(offset: Int) -> Date { plus(date("2027-12-29"), offset) }
+pub fn on(offset: Int) -> Date { plus(date("2027-12-29"), offset) }
 
-fn advance(start: Date, interval: Interval, times: Int) -> Date {
+pub fn advance(start: Date, interval: Interval, times: Int) -> Date {
   units = interval.count * times
   match interval.unit {
     :day => plus(start, units)
@@ -30,7 +30,7 @@ fn advance(start: Date, interval: Interval, times: Int) -> Date {
   }
 }
 
-fn is_in_season(season: Season, day: Date) -> Bool {
+pub fn is_in_season(season: Season, day: Date) -> Bool {
   first = season.first.month * 100 + season.first.day
   last = season.last.month * 100 + season.last.day
   number = day.month * 100 + day.day
@@ -57,7 +57,7 @@ fn deferred(rule: Rule, closures: [Closure], due: Date, today: Date, through: Da
   day
 }
 
-fn model(rule: Rule, done: Date?, closures: [Closure], today: Date, through: Date) -> Schedule {
+pub fn model(rule: Rule, done: Date?, closures: [Closure], today: Date, through: Date) -> Schedule {
   var moves = List<(Date, Date)>()  // Each is a due date and the day that it moves to.
   match rule.repeat {
     :fixed => {

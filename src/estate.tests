@@ -1,0 +1,144 @@
+// Generated estates, for tests of the whole command. An estate knows its sites and tasks as cases,
+// and only spells them as it writes its files, so it doesn't rely on how the code matches names.
+import time { Date }
+import ./recurrence/closure { Barred }
+import ./recurrence/examples { season_of }
+import ./recurrence/interval { Interval, Unit }
+import ./recurrence/model { on }
+import ./recurrence/rule { Repeat, Work }
+import ./recurrence/season { Season }
+
+// There are few sites, tasks and days, so that records often meet. One site's name begins
+// another's.
+pub table Site | usual: Str       | capitals: Str    | split_accent: Str {
+  meadow       | "Pr\u{e9}"       | "PR\u{c9}"       | "pre\u{301}"
+  east_meadow  | "Pr\u{e9}, east" | "PR\u{c9}, EAST" | "pre\u{301}, east"
+  pond         | "\u{c9}tang"     | "\u{c9}TANG"     | "e\u{301}tang"
+}
+
+pub table Task | usual: Str     | capitals: Str  | split_accent: Str {
+  paths        | "All\u{e9}es"  | "ALL\u{c9}ES"  | "alle\u{301}es"
+  fences       | "Cl\u{f4}ture" | "CL\u{d4}TURE" | "clo\u{302}ture"
+}
+
+pub type Spelling = usual | capitals | split_accent | padded
+
+// The days start on 2027-12-29, and take in a new year and a leap day.
+pub type Day = Int where 0 <= it <= 70
+type Length = Int where 0 <= it <= 40
+type SmallCount = Int where 1 <= it <= 4
+
+pub table SeasonChoice | cell: Str {
+  all_year             | "01-01..12-31"
+  ends_soon            | "11-01..01-20"
+  starts_late          | "01-10..02-29"
+  has_a_gap            | "02-01..01-05"
+}
+
+pub data RuleRow {
+  site: Site,
+  task: Task,
+  spelling: Spelling,
+  work: Work,
+  repeat: Repeat,
+  count: SmallCount,
+  unit: Unit,
+  first: Day,
+  season: SeasonChoice,
+}
+
+pub data DoneRow { site: Site, task: Task, spelling: Spelling, day: Day }
+pub data ClosureRow { site: Site, spelling: Spelling, bars: Barred, first: Day, length: Length }
+
+type Rules = List<RuleRow> where it.size <= 10
+type Completions = List<DoneRow> where it.size <= 8
+type Closures = List<ClosureRow> where it.size <= 8
+
+pub data Estate {
+  rule_rows: Rules,
+  completions: Completions,
+  closures: Closures,
+  start: Length,
+  hidden_days: Length?,
+  shown_days: Day,
+}
+
+pub fn Estate.today(self) -> Date { on(@start) }
+
+pub fn Estate.from(self) -> Date { on(@start + (@hidden_days else 0)) }
+
+pub fn Estate.through(self) -> Date { on(@start + (@hidden_days else 0) + @shown_days) }
+
+// The command refuses a second rule for a task, so only the first one is written.
+pub fn Estate.rules(self) -> List<RuleRow> {
+  var seen = Set<(Site, Task)>()
+  @rule_rows.filter(row => seen.add((row.site, row.task)))
+}
+
+pub fn Estate.last_done(self, rule: RuleRow) -> Date? {
+  rows = @completions.filter(row => {
+    row.site == rule.site and row.task == rule.task and row.day <= @start
+  })
+
+  rows.map(row => on(row.day)).max()
+}
+
+pub fn RuleRow.interval(self) -> Interval { Interval { count: @count, unit: @unit } }
+
+pub fn RuleRow.working_season(self) -> Season { season_of(@season.cell) }
+
+pub fn ClosureRow.last(self) -> Int { @first + @length }
+
+// The name as it's printed, which is without any padding.
+pub fn Site.spelled(self, spelling: Spelling) -> Str {
+  match spelling {
+    :usual | :padded => @usual
+    :capitals => @capitals
+    :split_accent => @split_accent
+  }
+}
+
+pub fn Task.spelled(self, spelling: Spelling) -> Str {
+  match spelling {
+    :usual | :padded => @usual
+    :capitals => @capitals
+    :split_accent => @split_accent
+  }
+}
+
+fn cell(name: Str, spelling: Spelling) -> Text {
+  if spelling is :padded { "\" {name}\u{a0}\"" } else { "\"{name}\"" }
+}
+
+fn name_cells(site: Site, task: Task, spelling: Spelling) -> Text {
+  "{cell(site.spelled(spelling), spelling)},{cell(task.spelled(spelling), spelling)}"
+}
+
+pub fn Estate.rules_file(self) -> Text {
+  var text = "site,task,work,repeat,interval,first,season\n"
+  for row in @rules() {
+    text += "{name_cells(row.site, row.task, row.spelling)},{row.work.name},{row.repeat.name},"
+    text += "{row.count} {row.unit.name}s,{on(row.first)},{row.season.cell}\n"
+  }
+
+  text
+}
+
+pub fn Estate.done_file(self) -> Text {
+  var text = "site,task,date\n"
+  for row in @completions {
+    text += "{name_cells(row.site, row.task, row.spelling)},{on(row.day)}\n"
+  }
+
+  text
+}
+
+pub fn Estate.closures_file(self) -> Text {
+  var text = "site,bars,first,last\n"
+  for row in @closures {
+    site = cell(row.site.spelled(row.spelling), row.spelling)
+    text += "{site},{row.bars.name},{on(row.first)},{on(row.last())}\n"
+  }
+
+  text
+}
