@@ -1,11 +1,12 @@
 // Generated estates, for tests of the whole command. An estate knows its sites and tasks as cases,
 // and only spells them as it writes its files, so it doesn't rely on how the code matches names.
 import time { Date }
-import ./recurrence/closure { Barred }
-import ./recurrence/examples { season_of }
+import ./recurrence/closure { Barred, Closure }
+import ./recurrence/examples { name_of, season_of }
 import ./recurrence/interval { Interval, Unit }
-import ./recurrence/model { on }
-import ./recurrence/rule { Repeat, Work }
+import ./recurrence/model { model, on }
+import ./recurrence/rule { Repeat, Rule, Work }
+import ./recurrence/schedule { Schedule }
 import ./recurrence/season { Season }
 
 // There are few sites, tasks and days, so that records often meet. One site's name begins
@@ -81,6 +82,34 @@ pub fn Estate.last_done(self, rule: RuleRow) -> Date? {
   })
 
   rows.map(row => on(row.day)).max()
+}
+
+// The model is given each site under one name, whatever the files call it.
+pub fn Estate.modeled(self, row: RuleRow) -> Schedule {
+  rule = Rule {
+    site: name_of(row.site.name),
+    task: name_of(row.task.name),
+    work: row.work,
+    repeat: row.repeat,
+    interval: row.interval(),
+    first: on(row.first),
+    season: row.working_season(),
+  }
+
+  closures = @closures.map(span => {
+    Closure {
+      site: name_of(span.site.name),
+      bars: span.bars,
+      first: on(span.first),
+      last: on(span.last()),
+    }
+  })
+
+  model(rule, @last_done(row), closures, @today(), @through())
+}
+
+pub fn RuleRow.printed_cells(self) -> List<Text> {
+  [@site.spelled(@spelling), @task.spelled(@spelling), @work.name]
 }
 
 pub fn RuleRow.interval(self) -> Interval { Interval { count: @count, unit: @unit } }

@@ -155,12 +155,7 @@ fn printed_rows(stdout: Str) -> List<List<Text>> {
 data PrintedLine { date: Date?, due_dates: List<Date> }
 
 fn lines_of(rule: RuleRow, stdout: Str) -> List<PrintedLine> {
-  names: List<Text> = [
-    rule.site.spelled(rule.spelling),
-    rule.task.spelled(rule.spelling),
-    rule.work.name,
-  ]
-
+  names = rule.printed_cells()
   var lines = List<PrintedLine>()
   for row in printed_rows(stdout) {
     if row.size == 4 and row[..3] == names {
@@ -224,5 +219,76 @@ test "each due date is printed once, and --from hides only the visits before it"
       expect lines_of(rule, shortened)
         == lines.filter(line => not (line.date is some(day) and day < estate.from()))
     }
+  })
+}
+
+fn joined(dates: [Date]) -> Text { dates.map(day => "{day}").join(", ") }
+
+// Goes through the days, and on each one through the rules, so nothing needs sorting.
+fn expected_rows(estate: Estate) -> List<List<Text>> {
+  weekdays = ["Wed", "Thu", "Fri", "Sat", "Sun", "Mon", "Tue"]  // Day 0 is a Wednesday.
+  plans = estate.rules().map(rule => (rule, estate.modeled(rule)))
+
+  var rows = List<List<Text>>()
+  for day in estate.from().through(estate.through()) {
+    for (rule, schedule) in plans {
+      visit = schedule.visits.first_where(visit => visit.date == day) else continue
+      var row = ["{weekdays[time.days_between(on(0), day) % 7]} {day}"] + rule.printed_cells()
+      missed = visit.due_dates.filter(due => due < day)
+      if missed.size == visit.due_dates.size {
+        row.push("replaces {joined(missed)}")
+      } else if missed.size > 0 {
+        row.push("regular visit, also replaces {joined(missed)}")
+      }
+
+      rows.push(row)
+    }
+  }
+
+  if rows.is_empty() { rows.push(["No visits."]) }
+  held_up = plans.filter(((_, schedule)) => not schedule.waiting.is_empty())
+  if not held_up.is_empty() {
+    rows.push([])
+    rows.push(["Still waiting for an open day in season:"])
+  }
+
+  for (rule, schedule) in held_up {
+    rows.push(rule.printed_cells() + ["due {joined(schedule.waiting)}"])
+  }
+
+  rows
+}
+
+fn expected_warnings(estate: Estate) -> Text {
+  var warnings = List<Text>()
+  for at, row in estate.closures {
+    is_known = estate.rules().any(rule => rule.site == row.site)
+    if not is_known and estate.closures[..at].all(earlier => earlier.site != row.site) {
+      warnings.push("{row.site.spelled(row.spelling)} has a closure, but no rule names that site")
+    }
+  }
+
+  for at, row in estate.completions {
+    job = (row.site, row.task)
+    record = "{row.task.spelled(row.spelling)} at {row.site.spelled(row.spelling)}"
+    is_known = estate.rules().any(rule => (rule.site, rule.task) == job)
+    is_first = estate.completions[..at].all(earlier => (earlier.site, earlier.task) != job)
+    if not is_known and is_first {
+      warnings.push("{record} is recorded as done, but has no rule")
+    }
+
+    if on(row.day) > estate.today() {
+      warnings.push("{record} is recorded as done on {on(row.day)}, which is after today")
+    }
+  }
+
+  warnings.map(warning => "seasonal: warning: {warning}\n").join("")
+}
+
+test "the whole calendar and its warnings match the model" (estate: Estate) with scenarios {
+  scenarios.run(main, autostart: false, () => {
+    outcome = run_on(estate, estate.hidden_days.map(_ => estate.from()))
+    expect printed_rows(outcome.stdout) == expected_rows(estate)
+    expect outcome.stderr == expected_warnings(estate)
   })
 }
