@@ -55,3 +55,22 @@ test "a closure that ends before it begins is refused" {
 test "an empty file or one of another kind isn't taken to mean that nothing is closed" {
   expect closures_error(each("", "site,task,date\n")).contains("no column")
 }
+
+test "a file that could hide a closure or cut one short is refused" {
+  header = "site,bars,first,last"
+  row = "Meadow,all,2027-04-01,2027-04-30"
+  uneven = "a row has a different number of cells than the header, on line 2"
+  expect closures_error("{header}\n{row},{row}") == uneven
+  expect closures_error("{header}\nMeadow,all,2027-04-01") == uneven
+  expect closures_error("{header},note\n{row},\"owl\n{row},lark")
+    == "a quote isn't closed, on line 2"
+  expect closures_error("{header},last\n{row},2027-05-31")
+    == "two columns have the same name, on line 1"
+  expect closures_error("{header},note\r{row},owl").starts_with("a CR isn't followed by an LF")
+  expect closures_error(row).contains("no column")
+}
+
+test "rules with no season column aren't taken to run all year" {
+  text = "site,task,work,repeat,interval,first\nMeadow,Paths,mowing,fixed,1 week,2027-03-01"
+  expect read_rules(text) fails _
+}

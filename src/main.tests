@@ -63,6 +63,14 @@ test "today is the local date unless it's given" with scenarios {
   })
 }
 
+test "an unknown time zone is refused, since today would be a guess" with scenarios {
+  with_demo(() => {
+    outcome = run_command("TZ=Nowhere/Land rules done closures --through 2030-01-01")
+    expect outcome.exit_code == 2 and outcome.stdout.is_empty()
+    expect outcome.stderr.starts_with("seasonal: TZ is Nowhere/Land, but ")
+  })
+}
+
 test "a warning goes to standard error, and the calendar is still printed" with scenarios {
   with_demo(() => {
     write_file("closures", "site,bars,first,last\nNorth Medow,all,2027-03-01,2027-03-31\n")
@@ -70,6 +78,14 @@ test "a warning goes to standard error, and the calendar is still printed" with 
       stdout: march_visits,
       stderr: "seasonal: warning: North Medow has a closure, but no rule names that site\n",
     }
+  })
+}
+
+test "a name can't erase its own warning from a terminal" with scenarios {
+  with_demo(() => {
+    write_file("closures", "site,bars,first,last\n\"a\n\u{1b}[2K\",all,2027-03-01,2027-03-31\n")
+    expect run_command(march).stderr
+      == "seasonal: warning: a\\x0a\\x1b[2K has a closure, but no rule names that site\n"
   })
 }
 

@@ -38,3 +38,12 @@ code=0
 [ "$code" = 2 ]
 [ ! -s out ]
 grep -qF 'missing.csv: no such file or folder' err
+
+# A calendar that couldn't be written mustn't look like a success.
+if [ -c /dev/full ]; then
+  code=0
+  "$PROGRAM" rules.csv done.csv closures.csv --today 2027-03-02 --through 2027-04-20 \
+    > /dev/full 2> err || code=$?
+  [ "$code" = 3 ]
+  grep -qF 'the output is incomplete' err
+fi
