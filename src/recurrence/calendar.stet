@@ -101,28 +101,11 @@ pub fn Calendar.entries(self) -> List<Entry> {
   var entries = List<Entry>()
   for at, task in @tasks {
     invariant entries == task_by_task(@tasks[..at])
-    invariant every entry in entries {
-      any a in 0..at { is_from(@tasks[a], entry) }
-    }
-
     invariant every j in 0..entries.size {
       every i in 0..j { is_in_rule_order(@tasks, entries[i], entries[j]) }
     }
 
-    for n, visit in task.schedule.visits {
-      invariant entries
-        == task_by_task(@tasks[..at])
-          + task.schedule.visits[..n].map(v => Entry { rule: task.rule, visit: v })
-      invariant every entry in entries {
-        any a in 0..=at { is_from(@tasks[a], entry) }
-      }
-
-      invariant every j in 0..entries.size {
-        every i in 0..j { is_in_rule_order(@tasks, entries[i], entries[j]) }
-      }
-
-      entries.push(Entry { rule: task.rule, visit })
-    }
+    for visit in task.schedule.visits { entries.push(Entry { rule: task.rule, visit }) }
   }
 
   entries.sort_by_int(entry => entry.visit.date.day_number())

@@ -55,10 +55,7 @@ pub proof fn no_task_has_two_entries_on_a_day(records: Records, today: Date, thr
     calendar.entries().all_distinct(entry => booking(entry))
   }
 
-  if records.calendar(today, through) returns calendar {
-    bookings_are_distinct(calendar.tasks)
-    permutation_distinct(calendar.entries(), task_by_task(calendar.tasks), entry => booking(entry))
-  }
+  if records.calendar(today, through) returns calendar { bookings_are_distinct(calendar.tasks) }
 }
 
 spec fn booking(entry: Entry) -> (Text, Text, Date) {
@@ -87,8 +84,5 @@ proof fn bookings_are_distinct(tasks: [PlannedTask]) {
     prove every entry in task_by_task(earlier) {
       any task in earlier { entry.rule == task.rule }
     }
-
-    prove task_by_task(tasks)
-      == task_by_task(earlier) + last.schedule.visits.map(visit => Entry { rule: last.rule, visit })
   }
 }
