@@ -13,6 +13,7 @@
 4. A task never has two visits on one day. What was missed merges into one visit, which is also the regular visit if one falls on reopening day.
 5. A closure never shifts a fixed rule's later dates.
 6. A rule that counts from the last visit is next due one interval after the job was done, so finishing late shifts what follows.
+7. A closure whose site matches no rule is never ignored in silence.
 
 ## Other rules that a user would notice
 - A fixed rule keeps its beat through the winter. Its dates outside the season are never due, and aren't made up.
@@ -26,7 +27,8 @@
 - A closure covers only the dates that it gives, and doesn't repeat each year.
 - A completion counts even if it is dated inside a closure or out of season. One dated after today is ignored, with a warning.
 - A closure at a site that has no rule, or a completion of a task that has none, gives a warning on standard error and the calendar is still printed.
-- Names match regardless of case, spaces at either end and how an accent was typed.
+- A closure at a known site gives no warning, even if the site has no work of the kind that it bars.
+- Names match regardless of case, spaces at either end and how an accent was typed. Spaces inside a name, and invisible characters, do tell names apart.
 - Visits on the same day are in the order of their rules.
 - `--from` can't be before today, and `--through` can't be before the calendar's first day.
 - CSV columns can be in any order, and extra ones are ignored.

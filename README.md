@@ -65,7 +65,25 @@ For every calendar that `Records.calendar` returns, and every schedule from `pla
 - A task has at most one visit a day, so missed visits merge with each other and with a regular one on reopening day.
 - A fixed rule's due dates don't depend on the closures, and each one that is an allowed day has its visit on that day.
 - An `after_done` rule is next due exactly one interval after it was last done or last planned.
+- A visit is regular if and only if its rule makes that very day due. It replaces only earlier dates on which the work wasn't allowed, and a visit that replaces none is regular.
 
-A calendar has one task for each rule, counts from that task's latest completion up to today, and is refused only if two rules name the same task. The exact statements are in src/recurrence/guarantees.stet and calendar.stet.
+A calendar has one task for each rule, counts from that task's latest completion up to today, and is refused only if two rules name the same task.
 
-These are only tested: which spellings count as the same name, reading the files, putting all tasks' visits in date order, the warnings and the printed text. Plans are also compared with a separate model on generated rules and closures.
+`Calendar.entries` gives each visit once, with its own rule, in date order and in the rules' order within a day. From the records through to those entries, no entry is in a closure that applies to it, no task has two on one day, and each due date of a fixed rule is in an entry or is waiting.
+
+`warnings.find` reports every closure whose site has no rule, every completion whose task has none and every completion dated after today. It reports nothing else, and reports an unknown site or task only once.
+
+The exact statements are in src/recurrence: guarantees.stet, calendar.stet, end_to_end.stet and warnings.stet.
+
+### Where the proofs stop
+
+They begin at the records, and end at the entries and the list of warnings. They compare names by their keys, and rely on the standard library's claims about dates and sorting. So these are only tested:
+
+- Which spellings have the same key, and so count as the same name.
+- Reading the files and the options, finding today's date, and passing those to the library.
+- The printed calendar, including `--from`, the words "regular visit" and the waiting list.
+- The wording, order and printing of the warnings, and the exit codes.
+
+The tests run the whole command on generated files, with up to six tasks, names spelled in four ways and `--from`. They check that no printed visit is in a closure, that each due date is printed once unless `--from` hides its visit, and that the calendar and warnings match a separate model. Single plans are compared with that model over longer spans.
+
+These are checked at run time, as a value is read or made: a closure can't end before it begins, an interval is at least one day, and a season's ends are real days of the year.
