@@ -81,6 +81,29 @@ test "a warning goes to standard error, and the calendar is still printed" with 
   })
 }
 
+test "a closure covers a rule whose site only differs in how it was typed" with scenarios {
+  site = each(
+    "St Mary's\u{a0}Field",
+    "St Mary's Field\u{200e}",
+    "St Mary's  Field",
+    "St Mary\u{2019}s Field",
+  )
+
+  rules = """
+    site,task,work,repeat,interval,first,season
+    St Mary's Field,Fences,inspection,fixed,1 month,2027-03-15,all year
+    {site},Paths,mowing,fixed,2 weeks,2027-03-15,all year
+    """
+
+  with_demo(() => {
+    write_file("rules", rules)
+    write_file("done", "site,task,date\n")
+    write_file("closures", "site,bars,first,last\nSt Mary's Field,all,2027-03-01,2027-03-31\n")
+    outcome = run_command(march)
+    expect outcome.stdout.starts_with("No visits.\n") and outcome.stderr.is_empty()
+  })
+}
+
 test "a name can't erase its own warning from a terminal" with scenarios {
   with_demo(() => {
     write_file("closures", "site,bars,first,last\n\"a\n\u{1b}[2K\",all,2027-03-01,2027-03-31\n")
