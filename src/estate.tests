@@ -11,18 +11,18 @@ import ./recurrence/season { Season }
 
 // There are few sites, tasks and days, so that records often meet. One site's name begins
 // another's.
-pub table Site | usual: Str       | capitals: Str    | split_accent: Str {
-  meadow       | "Pr\u{e9}"       | "PR\u{c9}"       | "pre\u{301}"
-  east_meadow  | "Pr\u{e9}, east" | "PR\u{c9}, EAST" | "pre\u{301}, east"
-  pond         | "\u{c9}tang"     | "\u{c9}TANG"     | "e\u{301}tang"
+pub table Site | usual: Str       | capitals: Str    | split_accent: Str  | pasted: Str {
+  meadow       | "Pr\u{e9}"       | "PR\u{c9}"       | "pre\u{301}"       | "Pr\u{e9}\u{200b}"
+  east_meadow  | "Pr\u{e9}, east" | "PR\u{c9}, EAST" | "pre\u{301}, east" | "Pr\u{e9},\u{a0} east"
+  pond         | "L'\u{e9}tang"   | "L'\u{c9}TANG"   | "l'e\u{301}tang"   | "L\u{2019}\u{e9}tang"
 }
 
-pub table Task | usual: Str     | capitals: Str  | split_accent: Str {
-  paths        | "All\u{e9}es"  | "ALL\u{c9}ES"  | "alle\u{301}es"
-  fences       | "Cl\u{f4}ture" | "CL\u{d4}TURE" | "clo\u{302}ture"
+pub table Task | usual: Str     | capitals: Str  | split_accent: Str | pasted: Str {
+  paths        | "All\u{e9}es"  | "ALL\u{c9}ES"  | "alle\u{301}es"   | "Al\u{ad}l\u{e9}es"
+  fences       | "Cl\u{f4}ture" | "CL\u{d4}TURE" | "clo\u{302}ture"  | "\u{feff}Cl\u{f4}ture"
 }
 
-pub type Spelling = usual | capitals | split_accent | padded
+pub type Spelling = usual | capitals | split_accent | padded | pasted
 
 // The days start on 2027-12-29, and take in a new year and a leap day.
 pub type Day = Int where 0 <= it <= 70
@@ -124,6 +124,7 @@ pub fn Site.spelled(self, spelling: Spelling) -> Str {
     :usual | :padded => @usual
     :capitals => @capitals
     :split_accent => @split_accent
+    :pasted => @pasted
   }
 }
 
@@ -132,6 +133,7 @@ pub fn Task.spelled(self, spelling: Spelling) -> Str {
     :usual | :padded => @usual
     :capitals => @capitals
     :split_accent => @split_accent
+    :pasted => @pasted
   }
 }
 
