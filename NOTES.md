@@ -28,7 +28,7 @@
 - A completion counts even if it is dated inside a closure or out of season. One dated after today is ignored, with a warning.
 - A closure at a site that has no rule, or a completion of a task that has none, gives a warning on standard error and the calendar is still printed.
 - A closure at a known site gives no warning, even if the site has no work of the kind that it bars.
-- Names match regardless of case, spaces at either end and how an accent was typed. Spaces inside a name, and invisible characters, do tell names apart.
+- Names match regardless of case, invisible characters, spaces at either end, the kind and number of spaces between words, and how an accent, a quote or a dash was typed. A name with nothing visible in it is blank.
 - Visits on the same day are in the order of their rules.
 - `--from` can't be before today, and `--through` can't be before the calendar's first day.
 - CSV columns can be in any order, and extra ones are ignored.
