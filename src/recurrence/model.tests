@@ -2,7 +2,7 @@
 // `plan` walks through the days, the model lists the occurrences and then moves each one.
 import time { Date }
 import ./closure { Barred, Closure }
-import ./examples { date, name_of }
+import ./examples { closed, date, mowing, name_of }
 import ./interval { Interval, Unit }
 import ./rule { Repeat, Rule, Work }
 import ./schedule { Schedule, Visit, plan }
@@ -82,12 +82,14 @@ pub fn model(rule: Rule, done: Date?, closures: [Closure], today: Date, through:
     }
   }
 
-  var visits = List<Visit>(), waiting = List<Date>()
+  var visits = List<Visit>()
   for day, merged in moves.group_by(move => move.1) {
-    due_dates = merged.map(move => move.0)
-    if day > through { waiting += due_dates } else { visits.push(Visit { date: day, due_dates }) }
+    if day <= through {
+      visits.push(Visit { date: day, due_dates: merged.map(move => move.0) })
+    }
   }
 
+  waiting = moves.filter(move => move.1 > through).map(move => move.0)
   Schedule { visits, waiting }
 }
 
@@ -126,6 +128,20 @@ test "a plan matches the model" (
   through = on(today + days_ahead)
   expect plan(rule, last_done, closures, on(today), through)
     == model(rule, last_done, closures, on(today), through)
+}
+
+test "dates wait in order when overlapping closures run past the calendar's end" {
+  rule = mowing(:fixed, "1 day", "2027-04-01")
+  closures = [
+    closed("2027-04-03", "2027-04-03"),
+    closed("2027-04-02", "2027-04-04"),
+    closed("2027-04-01", "2027-04-02"),
+  ]
+
+  (today, through) = (date("2027-04-01"), date("2027-04-03"))
+  expected = Schedule { visits: [], waiting: [today, date("2027-04-02"), through] }
+  expect plan(rule, none, closures, today, through) == expected
+  expect model(rule, none, closures, today, through) == expected
 }
 
 test "making the first visit on its day leaves the rest of the plan as it was" (
