@@ -47,3 +47,13 @@ if [ -c /dev/full ]; then
   [ "$code" = 3 ]
   grep -qF 'the output is incomplete' err
 fi
+
+# Nor must one whose warning was lost, since it mows inside the misspelled closure.
+if [ -c /dev/full ]; then
+  sed s/Meadow/Medow/ closures.csv > misspelled.csv
+  code=0
+  "$PROGRAM" rules.csv done.csv misspelled.csv --today 2027-03-02 --through 2027-04-20 \
+    > out 2> /dev/full || code=$?
+  [ "$code" = 3 ]
+  [ ! -s out ]
+fi
