@@ -26,7 +26,7 @@
 - In a month that is too short, a monthly or yearly date is the month's last day. A fixed rule then returns to its own day.
 - A closure covers only the dates that it gives, and doesn't repeat each year.
 - A completion counts even if it is dated inside a closure or out of season. One dated after today is ignored, with a warning.
-- A closure at a site that has no rule, or a completion of a task that has none, gives a warning on standard error and the calendar is still printed.
+- A closure at a site that has no rule, or a completion of a task that has none, gives a warning on standard error and the calendar is still printed. If a warning can't be written, no calendar is printed.
 - A closure at a known site gives no warning, even if the site has no work of the kind that it bars.
 - Names match regardless of case, invisible characters, spaces at either end, the kind and number of spaces between words, and how an accent, a quote or a dash was typed. A name with nothing visible in it is blank.
 - Visits on the same day are in the order of their rules.

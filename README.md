@@ -24,7 +24,7 @@ Mill Pond  Sluice  inspection  due 2027-04-20
 
 The sluice's season ends on May 15 and the pond reopens on May 21, so that inspection waits for next season. Work that was due before today and isn't recorded as done is overdue, and goes on the first day that it can.
 
-`--today` is the local date unless you give it, and `--from DATE` hides earlier visits. The exit code is 0 for a calendar, 2 for a bad option or file, and 3 if the output couldn't be written.
+`--today` is the local date unless you give it, and `--from DATE` hides earlier visits. The exit code is 0 for a calendar, 2 for a bad option or file, and 3 if the calendar or a warning couldn't be written.
 
 All three files are CSV with a header row, which is all that a file needs if it has nothing to list. Dates are YYYY-MM-DD.
 

@@ -3,10 +3,11 @@ import cli
 import io
 import system
 import time { Date }
+import unix { Stderr }
 import zone
 import ./input
 import ./recurrence/calendar { Records }
-import ./recurrence/warnings
+import ./recurrence/warnings { Warning }
 import ./report
 
 // Prints a calendar of mowing and inspections that keeps clear of nesting closures.
@@ -29,6 +30,7 @@ Options is cli.Cli {
 }
 
 type Refusal { message: Text }
+type Output { warnings: List<Warning>, calendar: Text }
 
 fn load<T: Owned, E: Shown>(file: cli.File, parse: fn(Str) -> List<T> fails E) -> List<T> {
   text = io.read_text(file.path()) catch e { fail Refusal { message: e.unquoted() } }
@@ -40,7 +42,7 @@ fn local_today() -> Date {
   here.to_local(Clock.now()).date
 }
 
-fn calendar_text(options: Options) -> Text {
+fn prepare_output(options: Options) -> Output {
   today = options.today else local_today()
   from = options.from else today
   if from < today {
@@ -61,20 +63,27 @@ fn calendar_text(options: Options) -> Text {
     fail Refusal { message: "{options.rules.text()}: {e}" }
   }
 
-  for warning in warnings.find(records, today) {
-    Log.line("seasonal: warning: {system.unquoted_line(warning.text())}")
+  Output { warnings: warnings.find(records, today), calendar: report.render(calendar, from) }
+}
+
+// The warnings go first, since a calendar without them could ignore a closure in silence.
+// `Log.line` wouldn't say if one was lost.
+fn print_output(output: Output) {
+  for warning in output.warnings {
+    line: LogLine = "seasonal: warning: {system.unquoted_line(warning.text())}"
+    if Stderr.write("{line}\n") is :failed(reason) { fail io.error("standard error", reason) }
   }
 
-  report.render(calendar, from)
+  io.with_stdout(add => add(output.calendar))
 }
 
 fn main() -> u8 {
   options = cli.read<Options>("seasonal") catch e { return cli.report(e) }
-  text = calendar_text(options) catch refusal {
+  output = prepare_output(options) catch refusal {
     return io.report(2, "seasonal: {system.unquoted_line(refusal.message)}")
   }
 
-  io.with_stdout(add => add(text)) catch e {
+  print_output(output) catch e {
     return io.report(3, "seasonal: the output is incomplete: {e}")
   }
 
