@@ -84,6 +84,8 @@ They begin at the records, and end at the entries and the list of warnings. They
 - The printed calendar, including `--from`, the words "regular visit" and the waiting list.
 - The wording, order and printing of the warnings, and the exit codes.
 
+A closure applies only to the rules that name its site. A rule whose site is misspelled isn't covered, and nothing warns of that if another rule spells the site correctly.
+
 The tests run the whole command on generated files, with up to six tasks, names spelled in five ways and `--from`. They check that no printed visit is in a closure, that each due date is printed once unless `--from` hides its visit, and that the calendar and warnings match a separate model. Single plans are compared with that model over longer spans.
 
 These are checked at run time, as a value is read or made: a closure can't end before it begins, an interval is at least one day, and a season's ends are real days of the year.
