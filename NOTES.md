@@ -1,13 +1,7 @@
 # Notes
 
 ## Open questions about the spec
-- **What if the site reopens after the season ends?** The spec leaves this to the builder. The work waits for the first open day of a later season, so it is neither dropped nor done out of season.
-- **What about work that was due before today and isn't recorded as done?** The spec is silent. It is overdue, and is deferred and merged just like work that a closure held up.
-- **How many occurrences does a rule that counts from the last visit miss in a long closure?** One. Its next date only exists once the job is done, so the deferred visit replaces a single date.
-- **Is a closure's last date closed?** Yes. Both ends are closed, and the site reopens the day after.
 - **Should a site that is misspelled in one rule be caught?** Today it is another site, so the real site's closures miss that rule. If the real site has other rules, there is no warning. Catching it would take a list of the sites, or a warning about similar names, which would also flag Plot 1 and Plot 2.
-- **Should a closure that matches no rule stop the command?** Today it warns, prints the calendar and exits with 0, since a list of closures may cover other people's sites. A script that only looks at the exit code misses a misspelled closure.
-- **Should there be a warning for a closure that bars only work which its site doesn't have?** Today there is none, so `inspection` typed for `mowing` goes unnoticed.
 - **Should there be a warning for a fixed rule whose dates are never in season?** Today there is none. A yearly rule that starts on February 15, with a season from March to October, never appears in any calendar.
 
 ## Rules that must always hold
@@ -20,6 +14,10 @@
 7. A closure whose site matches no rule is never ignored in silence.
 
 ## Other rules that a user would notice
+- If a site reopens after the season ends, the work waits for the first open day of a later season.
+- Work that was due before today and isn't recorded as done is overdue. It is deferred and merged just like work that a closure held up.
+- An `after_done` rule misses one date in a closure, however long, since its next date only exists once the job is done.
+- Both ends of a closure are closed, and the site reopens the day after.
 - A fixed rule keeps its beat through the winter. Its dates outside the season are never due, and aren't made up.
 - An `after_done` date that falls outside the season waits for the season to begin.
 - Doing a job settles everything that was due up to that day. Doing a fixed job early doesn't cancel its coming date.
@@ -30,7 +28,8 @@
 - In a month that is too short, a monthly or yearly date is the month's last day. A fixed rule then returns to its own day.
 - A closure covers only the dates that it gives, and doesn't repeat each year.
 - A completion counts even if it is dated inside a closure or out of season. One dated after today is ignored, with a warning.
-- A closure at a site that has no rule, or a completion of a task that has none, gives a warning on standard error and the calendar is still printed. If a warning can't be written, no calendar is printed.
+- A closure at a site that has no rule, or a completion of a task that has none, gives a warning on standard error. The calendar is still printed, and the exit code is 0. If a warning can't be written, no calendar is printed.
+- A closure that bars only work which its site doesn't have gives no warning.
 - Names match regardless of case, invisible characters, spaces at either end, the kind and number of spaces between words, and how an accent, a quote or a dash was typed. A name with nothing visible in it is blank.
 - Visits on the same day are in the order of their rules.
 - `--from` can't be before today, and `--through` can't be before the calendar's first day.
