@@ -129,6 +129,30 @@ test "two rules for one task are refused" with scenarios {
   })
 }
 
+const april = "rules done closures --today 2027-04-01 --through 2027-05-03"
+
+// Writes the rules for mowing Paths at one site and Banks at another, with nothing done yet.
+fn write_two_rules(paths_site: Str, banks_site: Str) {
+  rules = """
+    site,task,work,repeat,interval,first,season
+    {paths_site},Paths,mowing,fixed,2 weeks,2027-04-05,03-01..10-31
+    {banks_site},Banks,mowing,fixed,2 weeks,2027-04-05,03-01..10-31
+    """
+
+  write_file("rules", rules)
+  write_file("done", "site,task,date\n")
+}
+
+test "a list of sites stops a mistyped rule from being mown during nesting" with scenarios {
+  with_demo(() => {
+    write_two_rules("North Meadow", "North Medow")
+    write_file("closures", "site,bars,first,last\nNorth Meadow,mowing,2027-04-01,2027-04-30\n")
+    write_file("sites", "site\nNorth Meadow\n")
+    expect run_command("{april} --sites sites")
+      == refused("rules: North Medow isn't in the list of sites")
+  })
+}
+
 test "dates that are out of order are refused" with scenarios {
   with_demo(() => {
     expect run_command("{march} --from 2027-03-21")
