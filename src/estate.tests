@@ -50,10 +50,12 @@ pub data RuleRow {
 
 pub data DoneRow { site: Site, task: Task, spelling: Spelling, day: Day }
 pub data ClosureRow { site: Site, spelling: Spelling, bars: Barred, first: Day, length: Length }
+pub data SiteRow { site: Site, spelling: Spelling }
 
 type Rules = List<RuleRow> where it.size <= 10
 type Completions = List<DoneRow> where it.size <= 8
 type Closures = List<ClosureRow> where it.size <= 8
+pub type SiteRows = List<SiteRow> where it.size <= 6
 
 pub data Estate {
   rule_rows: Rules,
@@ -169,6 +171,15 @@ pub fn Estate.closures_file(self) -> Text {
   for row in @closures {
     site = cell(row.site.spelled(row.spelling), row.spelling)
     text += "{site},{row.bars.name},{on(row.first)},{on(row.last())}\n"
+  }
+
+  text
+}
+
+pub fn sites_file(rows: [SiteRow]) -> Text {
+  var text = "site\n"
+  for row in rows {
+    text += "{cell(row.site.spelled(row.spelling), row.spelling)}\n"
   }
 
   text

@@ -1,6 +1,6 @@
 // These tests run the real main on a simulated machine.
 import server/scenarios { CommandResult, run_command, start_command, write_file }
-import ./estate { Estate, RuleRow }
+import ./estate { Estate, RuleRow, Site, SiteRow, SiteRows, Spelling, sites_file }
 import ./recurrence/examples { date }
 import ./recurrence/model { advance, is_in_season, on }
 
@@ -195,14 +195,18 @@ test "a damaged file gives a calendar or a refusal, never a crash" (
   })
 }
 
-// Runs the command on a generated estate's three files.
-fn run_on(estate: Estate, from: Date?) -> CommandResult {
+// Writes a generated estate's three files, and returns the arguments that run the command on them.
+fn set_up(estate: Estate, from: Date?) -> Text {
   write_file("rules", estate.rules_file())
   write_file("done", estate.done_file())
   write_file("closures", estate.closures_file())
   var arguments = "rules done closures --today {estate.today()} --through {estate.through()}"
   if from is some(day) { arguments += " --from {day}" }
-  outcome = run_command(arguments)
+  arguments
+}
+
+fn run_on(estate: Estate, from: Date?) -> CommandResult {
+  outcome = run_command(set_up(estate, from))
   expect outcome.exit_code == 0
   outcome
 }
@@ -353,5 +357,47 @@ test "the whole calendar and its warnings match the model" (estate: Estate) with
     outcome = run_on(estate, estate.hidden_days.map(_ => estate.from()))
     expect printed_rows(outcome.stdout) == expected_rows(estate)
     expect outcome.stderr == expected_warnings(estate)
+  })
+}
+
+// Has a line for each site in `rows` that isn't listed, as that file first spells it.
+fn expected_refusals(file: Str, rows: [SiteRow], listed: [SiteRow]) -> Text {
+  var lines = ""
+  for at, row in rows {
+    if (listed + rows[..at]).all(other => other.site != row.site) {
+      lines += "seasonal: {file}: {row.site.spelled(row.spelling)} isn't in the list of sites\n"
+    }
+  }
+
+  lines
+}
+
+test "a list of sites refuses each unlisted site, and otherwise changes nothing" (
+  estate: Estate,
+  listed: SiteRows,
+) with scenarios {
+  rules = estate.rules().map(row => SiteRow { site: row.site, spelling: row.spelling })
+  closures = estate.closures.map(row => SiteRow { site: row.site, spelling: row.spelling })
+  stderr =
+    expected_refusals("rules", rules, listed) + expected_refusals("closures", closures, listed)
+
+  scenarios.run(main, autostart: false, () => {
+    write_file("sites", sites_file(listed))
+    outcome = run_command("{set_up(estate, estate.from())} --sites sites")
+    if stderr.is_empty() {
+      expect outcome == run_on(estate, estate.from())
+    } else {
+      expect outcome == CommandResult { exit_code: 2, stderr }
+    }
+  })
+}
+
+test "a list of every site changes nothing, however it spells them" (
+  estate: Estate,
+  spelling: Spelling,
+) with scenarios {
+  scenarios.run(main, autostart: false, () => {
+    write_file("sites", sites_file(Site.all.map(site => SiteRow { site, spelling })))
+    expect run_command("{set_up(estate, none)} --sites sites") == run_on(estate, none)
   })
 }
