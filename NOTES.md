@@ -1,7 +1,6 @@
 # Notes
 
 ## Open questions about the spec
-- **Should a site that is misspelled in one rule be caught?** Today it is another site, so the real site's closures miss that rule. If the real site has other rules, there is no warning. Catching it would take a list of the sites, or a warning about similar names, which would also flag Plot 1 and Plot 2.
 - **Should there be a warning for a fixed rule whose dates are never in season?** Today there is none. A yearly rule that starts on February 15, with a season from March to October, never appears in any calendar.
 
 ## Rules that must always hold
@@ -12,6 +11,8 @@
 5. A closure never shifts a fixed rule's later dates.
 6. A rule that counts from the last visit is next due one interval after the job was done, so finishing late shifts what follows.
 7. A closure whose site matches no rule is never ignored in silence.
+8. With a list of sites, a calendar is printed only if the site of every rule and closure is on it.
+9. A list that has all of those sites changes nothing in the calendar or the warnings.
 
 ## Other rules that a user would notice
 - If a site reopens after the season ends, the work waits for the first open day of a later season.
@@ -29,8 +30,10 @@
 - A closure covers only the dates that it gives, and doesn't repeat each year.
 - A completion counts even if it is dated inside a closure or out of season. One dated after today is ignored, with a warning.
 - A closure at a site that has no rule, or a completion of a task that has none, gives a warning on standard error. The calendar is still printed, and the exit code is 0. If a warning can't be written, no calendar is printed.
+- With `--sites`, a closure at a site that isn't listed is refused instead. One at a listed site with no rule still only warns.
+- Unlisted sites are named one to a line, as their file first spells them: the rules' first, and then the closures'. No warnings are printed with them.
 - A closure that bars only work which its site doesn't have gives no warning.
 - Names match regardless of case, invisible characters, spaces at either end, the kind and number of spaces between words, and how an accent, a quote or a dash was typed. A name with nothing visible in it is blank.
 - Visits on the same day are in the order of their rules.
 - `--from` can't be before today, and `--through` can't be before the calendar's first day.
-- CSV columns can be in any order, and extra ones are ignored.
+- CSV columns can be in any order, and extra ones are ignored. A row whose cells are all empty is skipped, so in the list of sites it isn't a blank name.

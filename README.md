@@ -6,7 +6,7 @@ A library that works out when mowing and inspections are due, and a small comman
 
 Build it with `stet release -o out/seasonal`, and then try the files in demo/:
 
-    out/seasonal demo/rules.csv demo/done.csv demo/closures.csv --today 2027-03-10 --through 2027-05-31
+    out/seasonal demo/rules.csv demo/done.csv demo/closures.csv --sites demo/sites.csv --today 2027-03-10 --through 2027-05-31
 
 ```
 Mon 2027-03-15  North Meadow  Path edges  mowing
@@ -24,9 +24,11 @@ Mill Pond  Sluice  inspection  due 2027-04-20
 
 The sluice's season ends on May 15 and the pond reopens on May 21, so that inspection waits for next season. Work that was due before today and isn't recorded as done is overdue, and goes on the first day that it can.
 
+`--sites` gives the true list of sites. If a rule or a closure is at any other site, whatever its dates, the command names each such site and its file, prints no calendar and exits with 2. Completions aren't checked against the list. You can leave the option out, but **without the list, a misspelled rule can escape its closures**, with no warning.
+
 `--today` is the local date unless you give it, and `--from DATE` hides earlier visits. The exit code is 0 for a calendar, 2 for a bad option or file, and 3 if the calendar or a warning couldn't be written.
 
-All three files are CSV with a header row, which is all that a file needs if it has nothing to list. Dates are YYYY-MM-DD.
+All the files are CSV with a header row, which is all that a file needs if it has nothing to list. Dates are YYYY-MM-DD.
 
 | File | Column | Holds |
 |-|-|-|
@@ -40,6 +42,7 @@ All three files are CSV with a header row, which is all that a file needs if it 
 | closures | `site` | A name from the rules |
 | | `bars` | `mowing`, `inspection` or `all` |
 | | `first`, `last` | The first and last closed days |
+| sites | `site` | A site's name. It may be listed twice, or have no rule. |
 
 ## The library
 
@@ -53,7 +56,7 @@ for entry in calendar.entries() {
 }
 ```
 
-`calendar.tasks` has each task's own visits and its waiting dates, and `schedule.plan` plans a single task. Call `warnings.find` too, as the command does: it reports records that match no rule, such as a closure whose site is misspelled.
+`calendar.tasks` has each task's own visits and its waiting dates, and `schedule.plan` plans a single task. Call `warnings.find` too, as the command does: it reports records that match no rule, such as a closure whose site is misspelled. If you have a list of sites, first call `sites.check_sites(records, listed)`. It fails with `UnlistedSites`, which has the rules' unlisted sites and the closures'.
 
 ## What's proved
 
@@ -73,19 +76,22 @@ A calendar has one task for each rule, counts from that task's latest completion
 
 `warnings.find` reports every closure whose site has no rule, every completion whose task has none and every completion dated after today. It reports nothing else, and reports an unknown site or task only once.
 
-The exact statements are in src/recurrence: guarantees.stet, calendar.stet, end_to_end.stet and warnings.stet.
+`sites.check_sites` fails if and only if a rule or a closure is at a site that isn't listed. It then gives each such site once for the rules and once for the closures, and no others. With `--sites`, the command plans no calendar unless the list that it read has all of those sites.
+
+The exact statements are in src/main.stet and in src/recurrence: guarantees.stet, calendar.stet, end_to_end.stet, warnings.stet and sites.stet.
 
 ### Where the proofs stop
 
-They begin at the records, and end at the entries and the list of warnings. They compare names by their keys, and rely on the standard library's claims about dates and sorting. So these are only tested:
+They begin at the records, and end at the entries and the lists of warnings and unlisted sites. They compare names by their keys, and rely on the standard library's claims about dates and sorting. So these are only tested:
 
 - Which spellings have the same key, and so count as the same name.
 - Reading the files and the options, finding today's date, and passing those to the library.
 - The printed calendar, including `--from`, the words "regular visit" and the waiting list.
-- The wording, order and printing of the warnings, and the exit codes.
+- The wording, order and printing of the warnings and refusals, and the exit codes.
+- That a list with every site changes nothing that the command prints.
 
-A closure applies only to the rules that name its site. A rule whose site is misspelled isn't covered, and nothing warns of that if another rule spells the site correctly.
+A closure applies only to the rules that name its site. A rule whose site is misspelled isn't covered. A list of sites catches that, unless the mistake is itself a listed name.
 
-The tests run the whole command on generated files, with up to six tasks, names spelled in five ways and `--from`. They check that no printed visit is in a closure, that each due date is printed once unless `--from` hides its visit, and that the calendar and warnings match a separate model. Single plans are compared with that model over longer spans.
+The tests run the whole command on generated files, with up to six tasks, names spelled in five ways, `--from` and `--sites`. They check that no printed visit is in a closure, that each due date is printed once unless `--from` hides its visit, and that the calendar, the warnings and the unlisted sites match a separate model. Single plans are compared with that model over longer spans.
 
 These are checked at run time, as a value is read or made: a closure can't end before it begins, an interval is at least one day, and a season's ends are real days of the year.

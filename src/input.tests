@@ -1,4 +1,4 @@
-import ./recurrence/examples { closed, completed, mowing }
+import ./recurrence/examples { closed, completed, mowing, name_of }
 
 const rules_header = "site,task,work,repeat,interval,first,season\n"
 
@@ -32,6 +32,11 @@ test "a spreadsheet's export is read, with its own column order, notes and blank
 test "closures are read" {
   expect read_closures("site,bars,first,last\nMeadow,mowing,2027-04-01,2027-04-01")
     == [closed("2027-04-01", "2027-04-01")]
+}
+
+test "sites are read, and an empty row isn't a blank name" {
+  expect read_sites("\u{feff}site\r\n Meadow\r\n\r\n\"Pond, east\"\r\n")
+    == [name_of("Meadow"), name_of("Pond, east")]
 }
 
 test "a bad cell is reported with its line and column" {

@@ -1,4 +1,4 @@
-// The command: reads three CSV files, and prints the calendar that the library makes of them.
+// The command: reads CSV files, and prints the calendar that the library makes of them.
 import cli
 import io
 import system
@@ -7,6 +7,8 @@ import unix { Stderr }
 import zone
 import ./input
 import ./recurrence/calendar { Records }
+import ./recurrence/name { Name }
+import ./recurrence/sites { UnlistedSites, are_all_listed, check_sites }
 import ./recurrence/warnings { Warning }
 import ./report
 
@@ -15,6 +17,7 @@ data Options {
   rules: cli.File,     // CSV with site,task,work,repeat,interval,first,season
   done: cli.File,      // CSV with site,task,date
   closures: cli.File,  // CSV with site,bars,first,last
+  sites: cli.File?,    // CSV with site; refuse a rule or a closure at any other site
   through: Date,       // the calendar's last day
   today: Date?,        // plan as if it were this day; earlier work that isn't done is overdue
   from: Date?,         // hide the visits before this day
@@ -24,6 +27,7 @@ Options is cli.Cli {
   rules as "RULES",
   done as "DONE",
   closures as "CLOSURES",
+  sites as "--sites FILE",
   through as "--through DATE",
   today as "--today DATE",
   from as "--from DATE"
@@ -43,6 +47,13 @@ fn local_today() -> Date {
 }
 
 fn prepare_output(options: Options) -> Output {
+  // With a list of sites, nothing is planned unless it has the site of every rule and closure.
+  claim before Records.calendar(planned, _, _) {
+    if options.sites is not none {
+      any input.read_sites(_) returned listed { are_all_listed(planned, listed) }
+    }
+  }
+
   today = options.today else local_today()
   from = options.from else today
   if from < today {
@@ -58,6 +69,8 @@ fn prepare_output(options: Options) -> Output {
     completions: load(options.done, input.read_completions),
     closures: load(options.closures, input.read_closures),
   }
+
+  if options.sites is some(file) { check_sites(records, load(file, input.read_sites)) }
 
   calendar = records.calendar(today, options.through) catch e {
     fail Refusal { message: "{options.rules.text()}: {e}" }
@@ -77,10 +90,25 @@ fn print_output(output: Output) {
   io.with_stdout(add => add(output.calendar))
 }
 
+fn log_unlisted(file: cli.File, unlisted: [Name]) {
+  for site in unlisted {
+    message = "{file.text()}: {site} isn't in the list of sites"
+    Log.line("seasonal: {system.unquoted_line(message)}")
+  }
+}
+
 fn main() -> u8 {
   options = cli.read<Options>("seasonal") catch e { return cli.report(e) }
-  output = prepare_output(options) catch refusal {
-    return io.report(2, "seasonal: {system.unquoted_line(refusal.message)}")
+  output = prepare_output(options) catch e {
+    match e {
+      Refusal(refusal) => Log.line("seasonal: {system.unquoted_line(refusal.message)}")
+      UnlistedSites(unlisted) => {
+        log_unlisted(options.rules, unlisted.in_rules)
+        log_unlisted(options.closures, unlisted.in_closures)
+      }
+    }
+
+    return 2
   }
 
   print_output(output) catch e {

@@ -7,6 +7,7 @@ import ./recurrence/model { advance, is_in_season, on }
 const demo_rules: [u8] = embed "../demo/rules.csv"
 const demo_done: [u8] = embed "../demo/done.csv"
 const demo_closures: [u8] = embed "../demo/closures.csv"
+const demo_sites: [u8] = embed "../demo/sites.csv"
 const march = "rules done closures --today 2027-03-10 --through 2027-03-20"
 const march_visits = """
   Mon 2027-03-15  North Meadow  Path edges  mowing
@@ -14,9 +15,12 @@ const march_visits = """
 
   """
 
+fn demo_files() -> List<(Str, [u8])> {
+  [("rules", demo_rules), ("done", demo_done), ("closures", demo_closures), ("sites", demo_sites)]
+}
+
 fn with_demo(scene: fn()) {
-  files = [("rules", demo_rules), ("done", demo_done), ("closures", demo_closures)]
-  scenarios.run(main, autostart: false, files: files, scene)
+  scenarios.run(main, autostart: false, files: demo_files(), scene)
 }
 
 fn refused(message: Str) -> CommandResult {
@@ -40,7 +44,8 @@ test "the demo's calendar" with scenarios {
     """
 
   with_demo(() => {
-    expect run_command("rules done closures --today 2027-03-10 --through 2027-05-31")
+    sites = each("", " --sites sites")
+    expect run_command("rules done closures --today 2027-03-10 --through 2027-05-31{sites}")
       == CommandResult { stdout }
   })
 }
@@ -153,6 +158,90 @@ test "a list of sites stops a mistyped rule from being mown during nesting" with
   })
 }
 
+test "every unlisted site is named with its file, even in a closure that is over" with scenarios {
+  stderr = """
+    seasonal: rules: North Medow isn't in the list of sites
+    seasonal: closures: Mill Pnod isn't in the list of sites
+
+    """
+
+  with_demo(() => {
+    write_two_rules("North Medow", "Mill Pond")
+    write_file("closures", "site,bars,first,last\nMill Pnod,all,2026-04-01,2026-04-30\n")
+    expect run_command("{april} --sites sites") == CommandResult { exit_code: 2, stderr }
+  })
+}
+
+test "an unlisted site is named even if there are two rules for one task" with scenarios {
+  with_demo(() => {
+    extra = "Wood,Rides,mowing,fixed,1 day,2027-01-01,all year\n"
+    write_file("rules", concat([demo_rules, extra, extra]))
+    expect run_command("{march} --sites sites") == refused("rules: Wood isn't in the list of sites")
+  })
+}
+
+test "with a list, old completions and a closure with no rule still only warn" with scenarios {
+  closures = """
+    site,bars,first,last
+    North Meadow,mowing,2027-04-01,2027-04-30
+    Mill Pond,mowing,2027-04-01,2027-04-30
+    """
+
+  stdout = """
+    Sat 2027-05-01  North Meadow  Paths  mowing  replaces 2027-04-05, 2027-04-19
+    Sat 2027-05-01  North Meadow  Banks  mowing  replaces 2027-04-05, 2027-04-19
+    Mon 2027-05-03  North Meadow  Paths  mowing
+    Mon 2027-05-03  North Meadow  Banks  mowing
+
+    """
+
+  stderr = """
+    seasonal: warning: Mill Pond has a closure, but no rule names that site
+    seasonal: warning: Paths at Old Orchard is recorded as done, but has no rule
+
+    """
+
+  with_demo(() => {
+    write_two_rules("North Meadow", "North Meadow")
+    write_file("done", "site,task,date\nOld Orchard,Paths,2026-09-07\n")
+    write_file("closures", closures)
+    write_file("sites", "hectares,site\n4,NORTH  MEADOW\n1,Mill Pond\n1,mill pond\n2,Copse\n")
+    expect run_command("{april} --sites sites") == CommandResult { stdout, stderr }
+  })
+}
+
+test "a list with only a header lists no site" with scenarios {
+  with_demo(() => {
+    write_two_rules("North Meadow", "North Meadow")
+    write_file("closures", "site,bars,first,last\n")
+    write_file("sites", "site\n")
+    expect run_command("{april} --sites sites")
+      == refused("rules: North Meadow isn't in the list of sites")
+  })
+}
+
+test "a list that can't be read, has no site column or has a blank name is refused" with scenarios {
+  with_demo(() => {
+    expect run_command("{march} --sites lost") == refused("lost: no such file or folder")
+
+    (text, hint) = each(("", ""), ("name\nNorth Meadow\n", " (no field matches 'name')"))
+    write_file("sites", text)
+    expect run_command("{march} --sites sites")
+      == refused("sites: site: there's no column with this name{hint}, on line 1")
+
+    write_file("sites", each("site,hectares\n,4\n", "site\n \n", "site\n\u{200b}\n"))
+    expect run_command("{march} --sites sites") == refused("sites: site: can't be blank, on line 2")
+  })
+}
+
+test "an unlisted name can't erase its refusal from a terminal" with scenarios {
+  with_demo(() => {
+    write_two_rules("North Meadow", "\"a\n\u{1b}[2K\"")
+    expect run_command("{april} --sites sites")
+      == refused("rules: a\\x0a\\x1b[2K isn't in the list of sites")
+  })
+}
+
 test "dates that are out of order are refused" with scenarios {
   with_demo(() => {
     expect run_command("{march} --from 2027-03-21")
@@ -183,15 +272,16 @@ test "a damaged file gives a calendar or a refusal, never a crash" (
   position: u16,
   new_byte: u8?,
 ) with scenarios {
-  (name, original) =
-    [("rules", demo_rules), ("done", demo_done), ("closures", demo_closures)][which % 3]
+  (name, original) = demo_files()[which % 4]
   var damaged = copy original
   index = Int(position) % damaged.size
   if new_byte is some(byte) { damaged[index] = byte } else { damaged.truncate(index) }
   with_demo(() => {
     write_file(name, damaged)
-    outcome = run_command(march)
-    expect outcome.exit_code == if outcome.stdout.is_empty() { 2 } else { 0 }
+    for arguments in ["{march}", "{march} --sites sites"] {
+      outcome = run_command(arguments)
+      expect outcome.exit_code == if outcome.stdout.is_empty() { 2 } else { 0 }
+    }
   })
 }
 

@@ -24,6 +24,22 @@ for day in 03-01 03-15 03-29 08-01 08-02 08-16 08-30 09-13 09-27 10-11 10-25; do
   echo "2027-$day 50000"
 done | diff - counts
 
+# A list of all those sites changes nothing. An empty one has each named once for each file.
+awk 'BEGIN { print "site"; for (site = 0; site < 10000; site++) print "S" site }' > sites.csv
+"$PROGRAM" rules.csv done.csv closures.csv --sites sites.csv --today 2027-01-01 \
+  --through 2027-12-31 > checked
+cmp out checked
+
+echo site > no-sites.csv
+code=0
+"$PROGRAM" rules.csv done.csv closures.csv --sites no-sites.csv --today 2027-01-01 \
+  --through 2027-12-31 > out 2> err || code=$?
+[ "$code" = 2 ]
+[ ! -s out ]
+for file in rules.csv closures.csv; do
+  sed "1d; s/S\(.*\)/seasonal: $file: s\1 isn't in the list of sites/" sites.csv
+done | cmp - err
+
 # A daily task is closed on all but the last day that a date can name, so one visit replaces the
 # other 3,652,424 days.
 { head -n 1 rules.csv; echo "s,t,mowing,fixed,1 day,0000-01-01,all year"; } > daily.csv

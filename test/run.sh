@@ -23,6 +23,20 @@ END
 "$PROGRAM" rules.csv done.csv closures.csv --today 2027-03-02 --through 2027-04-20 > out
 diff expected out
 
+# A list of sites changes nothing if it has every site, and otherwise stops the calendar.
+printf 'site\nMeadow\n' > sites.csv
+"$PROGRAM" rules.csv done.csv closures.csv --sites sites.csv --today 2027-03-02 \
+  --through 2027-04-20 > out
+diff expected out
+
+sed s/Meadow/Medow/ rules.csv > mistyped.csv
+code=0
+"$PROGRAM" mistyped.csv done.csv closures.csv --sites sites.csv --today 2027-03-02 \
+  --through 2027-04-20 > out 2> err || code=$?
+[ "$code" = 2 ]
+[ ! -s out ]
+[ "$(cat err)" = "seasonal: mistyped.csv: Medow isn't in the list of sites" ]
+
 # With no --today, the program reads the real clock and time zone.
 printf 'site,task,work,repeat,interval,first,season\nA,B,mowing,fixed,1 day,2020-01-01,all year\n' \
   > daily.csv

@@ -1,0 +1,3 @@
+site
+North Meadow
+Mill Pond
