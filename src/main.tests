@@ -86,6 +86,60 @@ test "a warning goes to standard error, and the calendar is still printed" with 
   })
 }
 
+// Runs the command on rules alone, with nothing done and nothing closed.
+fn run_rules(rows: Str, dates: Str) -> CommandResult {
+  write_file("rules", "site,task,work,repeat,interval,first,season\n{rows}")
+  write_file("done", "site,task,date\n")
+  write_file("closures", "site,bars,first,last\n")
+  run_command("rules done closures {dates}")
+}
+
+fn trees_warning(from: Str) -> Text {
+  "seasonal: warning: Trees at North Meadow has no date in season in the four years from {from}\n"
+}
+
+test "a yearly inspection that is never in season gets a warning" with scenarios {
+  rule = "North Meadow,Trees,inspection,fixed,1 year,2027-02-15,03-01..10-31"
+  with_demo(() => {
+    expect run_rules(rule, "--today 2027-01-06 --through 2036-12-31")
+      == CommandResult { stdout: "No visits.\n", stderr: trees_warning("2027-02-15") }
+  })
+}
+
+test "an inspection that has drifted out of its season gets a warning" with scenarios {
+  rule = "North Meadow,Trees,inspection,fixed,52 weeks,2027-03-01,03-01..10-31"
+  with_demo(() => {
+    expect run_rules(rule, "--today 2027-03-02 --through 2027-03-31") == CommandResult {
+      stdout: "Tue 2027-03-02  North Meadow  Trees  inspection  replaces 2027-03-01\n",
+      stderr: trees_warning("2028-02-28"),
+    }
+  })
+}
+
+test "rules that come into season, and after_done rules, get no warning" with scenarios {
+  rules = """
+    site,task,work,repeat,interval,first,season
+    North Meadow,Paths,mowing,fixed,2 weeks,2027-01-04,03-01..10-31
+    North Meadow,Trees,inspection,fixed,18 months,2027-02-15,03-01..10-31
+    North Meadow,Bridge,inspection,fixed,6 years,2026-06-01,03-01..10-31
+    North Meadow,Gates,inspection,after_done,1 year,2027-02-15,03-01..10-31
+    """
+
+  stdout = """
+    Mon 2027-03-01  North Meadow  Paths  mowing
+    Mon 2027-03-01  North Meadow  Gates  inspection  replaces 2027-02-15
+
+    """
+
+  with_demo(() => {
+    write_file("rules", rules)
+    write_file("done", "site,task,date\nNorth Meadow,Bridge,2026-06-01\n")
+    write_file("closures", "site,bars,first,last\n")
+    expect run_command("rules done closures --today 2027-01-06 --through 2027-03-07")
+      == CommandResult { stdout }
+  })
+}
+
 test "a closure covers a rule whose site only differs in how it was typed" with scenarios {
   site = each(
     "St Mary's\u{a0}Field",
