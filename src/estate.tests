@@ -87,17 +87,19 @@ pub fn Estate.last_done(self, rule: RuleRow) -> Date? {
 }
 
 // The model is given each site under one name, whatever the files call it.
-pub fn Estate.modeled(self, row: RuleRow) -> Schedule {
-  rule = Rule {
-    site: name_of(row.site.name),
-    task: name_of(row.task.name),
-    work: row.work,
-    repeat: row.repeat,
-    interval: row.interval(),
-    first: on(row.first),
-    season: row.working_season(),
+pub fn RuleRow.rule(self) -> Rule {
+  Rule {
+    site: name_of(@site.name),
+    task: name_of(@task.name),
+    work: @work,
+    repeat: @repeat,
+    interval: @interval(),
+    first: on(@first),
+    season: @working_season(),
   }
+}
 
+pub fn Estate.modeled(self, row: RuleRow) -> Schedule {
   closures = @closures.map(span => {
     Closure {
       site: name_of(span.site.name),
@@ -107,7 +109,7 @@ pub fn Estate.modeled(self, row: RuleRow) -> Schedule {
     }
   })
 
-  model(rule, @last_done(row), closures, @today(), @through())
+  model(row.rule(), @last_done(row), closures, @today(), @through())
 }
 
 pub fn RuleRow.printed_cells(self) -> List<Text> {

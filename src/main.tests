@@ -2,7 +2,7 @@
 import server/scenarios { CommandResult, run_command, start_command, write_file }
 import ./estate { Estate, RuleRow, Site, SiteRow, SiteRows, Spelling, sites_file }
 import ./recurrence/examples { date }
-import ./recurrence/model { advance, is_in_season, on }
+import ./recurrence/model { advance, is_in_season, on, out_of_season_from }
 
 const demo_rules: [u8] = embed "../demo/rules.csv"
 const demo_done: [u8] = embed "../demo/done.csv"
@@ -491,6 +491,12 @@ fn expected_warnings(estate: Estate) -> Text {
     if on(row.day) > estate.today() {
       warnings.push("{record} is recorded as done on {on(row.day)}, which is after today")
     }
+  }
+
+  for row in estate.rules() {
+    from = out_of_season_from(row.rule(), estate.today()) else continue
+    job = "{row.task.spelled(row.spelling)} at {row.site.spelled(row.spelling)}"
+    warnings.push("{job} has no date in season in the four years from {from}")
   }
 
   warnings.map(warning => "seasonal: warning: {warning}\n").join("")

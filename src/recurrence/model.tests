@@ -1,12 +1,15 @@
 // Compares `plan` with a model that is written from the spec and shares no logic with it. Where
-// `plan` walks through the days, the model lists the occurrences and then moves each one.
+// `plan` walks through the days, the model lists the occurrences and then moves each one. The
+// warning about seasons has a model here too.
 import time { Date }
+import ./calendar { Records }
 import ./closure { Barred, Closure }
 import ./examples { closed, date, mowing, name_of }
 import ./interval { Interval, Unit }
 import ./rule { Repeat, Rule, Work }
 import ./schedule { Schedule, Visit, plan }
 import ./season { Season, all_year }
+import ./warnings
 
 // Days from an origin. The range takes in two new years and a leap day.
 type Offset = Int where 0 <= it <= 450
@@ -93,6 +96,21 @@ pub fn model(rule: Rule, done: Date?, closures: [Closure], today: Date, through:
   Schedule { visits, waiting }
 }
 
+// Returns the date that the rule's warning about its season should give, if it should have one.
+pub fn out_of_season_from(rule: Rule, today: Date) -> Date? {
+  if rule.repeat is :after_done { return none }
+  var times = 0
+  while advance(rule.first, rule.interval, times) < today { times += 1 }
+
+  from = advance(rule.first, rule.interval, times)
+  while advance(rule.first, rule.interval, times) <= plus(from, 1461) {
+    if is_in_season(rule.season, advance(rule.first, rule.interval, times)) { return none }
+    times += 1
+  }
+
+  from
+}
+
 fn rule_from(sketch: RuleSketch, first: Date) -> Rule {
   Rule {
     site: name_of("Meadow"),
@@ -175,5 +193,23 @@ test "every way of closing days in a short stretch matches the model" {
     }
 
     expect plan(rule, none, closures, on(0), on(9)) == model(rule, none, closures, on(0), on(9))
+  }
+}
+
+// These reach intervals of more than four years, and ones that drift slowly through the year.
+type LongCount = Int where 1 <= it <= 400
+type LongOffset = Int where 0 <= it <= 4000
+
+test "the warning about a rule's season matches the model" (
+  sketch: RuleSketch,
+  count: LongCount,
+  first: LongOffset,
+  today: LongOffset,
+) {
+  rule = Rule { ..rule_from(sketch, on(first)), interval: Interval { count, unit: sketch.unit } }
+  found = warnings.find(Records { rules: [rule] }, on(today))
+  expect found == match out_of_season_from(rule, on(today)) {
+    some(from) => [warnings.Warning.no_date_in_season(rule, from)]
+    none => []
   }
 }

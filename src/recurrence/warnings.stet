@@ -10,6 +10,7 @@ pub type Warning =
   | closure_at_unknown_site(Name)
   | completion_of_unknown_task(Completion)
   | completion_in_future(Completion)
+  | no_date_in_season(rule: Rule, from: Date)
 
 // An unknown site or task is reported once, however many records name it.
 pub fn find(records: Records, today: Date) -> List<Warning> {
@@ -24,6 +25,12 @@ pub fn find(records: Records, today: Date) -> List<Warning> {
 
   claim every done in records.completions {
     if done.date > today { result.has(:completion_in_future(done)) }
+  }
+
+  claim every rule in records.rules {
+    every from: Date {
+      if is_out_of_season(rule, today, from) { result.has(:no_date_in_season(rule, from)) }
+    }
   }
 
   // Nor is a real warning buried among false or repeated ones.
@@ -78,6 +85,19 @@ spec fn is_same_task(a: Completion, b: Completion) -> Bool {
   a.site.key == b.site.key and a.task.key == b.task.key
 }
 
+// The rule is fixed, `from` is its first date on or after today, and neither that nor any of its
+// dates in the next 1,461 days is in season.
+spec fn is_out_of_season(rule: Rule, today: Date, from: Date) -> Bool {
+  rule.repeat is :fixed
+    and today <= from
+    and rule.interval.lands_on(rule.first, from)
+    and every day: Date {
+      if today <= day and rule.interval.lands_on(rule.first, day) {
+        from <= day and if time.days_between(from, day) <= 1461 { not rule.season.has(day) }
+      }
+    }
+}
+
 spec fn warns_of_site(warnings: [Warning], site: Name) -> Bool {
   any warning in warnings {
     warning is :closure_at_unknown_site(other) and other.key == site.key
@@ -97,6 +117,8 @@ spec fn is_true(warning: Warning, records: Records, today: Date) -> Bool {
     :completion_of_unknown_task(done) =>
       not has_task(records.rules, done) and records.completions.has(done)
     :completion_in_future(done) => done.date > today and records.completions.has(done)
+    :no_date_in_season(rule, from) =>
+      records.rules.has(rule) and is_out_of_season(rule, today, from)
   }
 }
 
@@ -112,7 +134,7 @@ spec fn is_repeat(a: Warning, b: Warning) -> Bool {
     :closure_at_unknown_site(site) => b is :closure_at_unknown_site(other) and other.key == site.key
     :completion_of_unknown_task(done) =>
       b is :completion_of_unknown_task(other) and is_same_task(other, done)
-    :completion_in_future(_) => false
+    :completion_in_future(_) | :no_date_in_season(_, _) => false
   }
 }
 
@@ -124,6 +146,8 @@ pub Warning is Shown {
         "{done.task} at {done.site} is recorded as done, but has no rule"
       :completion_in_future(done) =>
         "{done.task} at {done.site} is recorded as done on {done.date}, which is after today"
+      :no_date_in_season(rule, from) =>
+        "{rule.task} at {rule.site} has no date in season in the four years from {from}"
     }
   }
 }
