@@ -1,7 +1,7 @@
 # Notes
 
 ## Open questions about the spec
-- **Should there be a warning for a fixed rule whose dates are never in season?** Today there is none. A yearly rule that starts on February 15, with a season from March to October, never appears in any calendar.
+None.
 
 ## Rules that must always hold
 1. No visit lands inside a closure that applies to it, even when closures overlap or run back to back.
@@ -13,6 +13,7 @@
 7. A closure whose site matches no rule is never ignored in silence.
 8. With a list of sites, a calendar is printed only if the site of every rule and closure is on it.
 9. A list that has all of those sites changes nothing in the calendar or the warnings.
+10. A fixed rule is warned of if and only if its first date on or after today is out of season, and so are all of its dates in the 1,461 days after that one.
 
 ## Other rules that a user would notice
 - If a site reopens after the season ends, the work waits for the first open day of a later season.
@@ -30,6 +31,8 @@
 - A closure covers only the dates that it gives, and doesn't repeat each year.
 - A completion counts even if it is dated inside a closure or out of season. One dated after today is ignored, with a warning.
 - A closure at a site that has no rule, or a completion of a task that has none, gives a warning on standard error. The calendar is still printed, and the exit code is 0. If a warning can't be written, no calendar is printed.
+- The warnings about rules with no date in season come last, one for each such rule, in the rules' order. Closures, completions, `--from` and `--through` make no difference to them, and an `after_done` rule never gets one.
+- A rule has no dates after the year 9999, so one with none left before then gets no such warning.
 - With `--sites`, a closure at a site that isn't listed is refused instead. One at a listed site with no rule still only warns.
 - Unlisted sites are named one to a line, as their file first spells them: the rules' first, and then the closures'. No warnings are printed with them.
 - A closure that bars only work which its site doesn't have gives no warning.

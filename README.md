@@ -26,6 +26,10 @@ The sluice's season ends on May 15 and the pond reopens on May 21, so that inspe
 
 `--sites` gives the true list of sites. If a rule or a closure is at any other site, whatever its dates, the command names each such site and its file, prints no calendar and exits with 2. Completions aren't checked against the list. You can leave the option out, but **without the list, a misspelled rule can escape its closures**, with no warning.
 
+A fixed rule's dates outside its season are never due. If its next date and all those in the four years (1,461 days) after it are out of season, the command still prints the calendar, with a warning on standard error:
+
+    seasonal: warning: Trees at North Meadow has no date in season in the four years from 2027-02-15
+
 `--today` is the local date unless you give it, and `--from DATE` hides earlier visits. The exit code is 0 for a calendar, 2 for a bad option or file, and 3 if the calendar or a warning couldn't be written.
 
 All the files are CSV with a header row, which is all that a file needs if it has nothing to list. Dates are YYYY-MM-DD.
@@ -56,7 +60,7 @@ for entry in calendar.entries() {
 }
 ```
 
-`calendar.tasks` has each task's own visits and its waiting dates, and `schedule.plan` plans a single task. Call `warnings.find` too, as the command does: it reports records that match no rule, such as a closure whose site is misspelled. If you have a list of sites, first call `sites.check_sites(records, listed)`. It fails with `UnlistedSites`, which has the rules' unlisted sites and the closures'.
+`calendar.tasks` has each task's own visits and its waiting dates, and `schedule.plan` plans a single task. Call `warnings.find` too, as the command does: it reports records that match no rule, such as a closure whose site is misspelled, and fixed rules with no date in season. If you have a list of sites, first call `sites.check_sites(records, listed)`. It fails with `UnlistedSites`, which has the rules' unlisted sites and the closures'.
 
 ## What's proved
 
@@ -74,7 +78,7 @@ A calendar has one task for each rule, counts from that task's latest completion
 
 `Calendar.entries` gives each visit once, with its own rule, in date order and in the rules' order within a day. From the records through to those entries, no entry is in a closure that applies to it, no task has two on one day, and each due date of a fixed rule is in an entry or is waiting.
 
-`warnings.find` reports every closure whose site has no rule, every completion whose task has none and every completion dated after today. It reports nothing else, and reports an unknown site or task only once.
+`warnings.find` reports every closure whose site has no rule, every completion whose task has none and every completion dated after today. It reports a fixed rule, with its first date on or after today, if and only if that date and all of the rule's dates in the next 1,461 days are out of season. It reports nothing else, and reports an unknown site or task only once.
 
 `sites.check_sites` fails if and only if a rule or a closure is at a site that isn't listed. It then gives each such site once for the rules and once for the closures, and no others. With `--sites`, the command plans no calendar unless the list that it read has all of those sites.
 
@@ -88,10 +92,11 @@ They begin at the records, and end at the entries and the lists of warnings and 
 - Reading the files and the options, finding today's date, and passing those to the library.
 - The printed calendar, including `--from`, the words "regular visit" and the waiting list.
 - The wording, order and printing of the warnings and refusals, and the exit codes.
+- That a rule with no date in season is reported just once.
 - That a list with every site changes nothing that the command prints.
 
 A closure applies only to the rules that name its site. A rule whose site is misspelled isn't covered. A list of sites catches that, unless the mistake is itself a listed name.
 
-The tests run the whole command on generated files, with up to six tasks, names spelled in five ways, `--from` and `--sites`. They check that no printed visit is in a closure, that each due date is printed once unless `--from` hides its visit, and that the calendar, the warnings and the unlisted sites match a separate model. Single plans are compared with that model over longer spans.
+The tests run the whole command on generated files, with up to six tasks, names spelled in five ways, `--from` and `--sites`. They check that no printed visit is in a closure, that each due date is printed once unless `--from` hides its visit, and that the calendar, the warnings and the unlisted sites match a separate model. Single plans, and the warning about a rule's season, are compared with that model over longer spans.
 
 These are checked at run time, as a value is read or made: a closure can't end before it begins, an interval is at least one day, and a season's ends are real days of the year.

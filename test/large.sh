@@ -49,3 +49,18 @@ head -n 1 done.csv > nothing-done.csv
 [ "$(wc -l < out)" -eq 1 ]
 [ "$(head -c 14 out)" = "Fri 9999-12-31" ]
 [ "$(tr -cd , < out | wc -c)" -eq 3652424 ]
+
+# 50,000 rules are next due thousands of years from now, and out of season. Each gets its warning.
+{
+  head -n 1 rules.csv
+  awk 'BEGIN {
+    for (task = 0; task < 50000; task++)
+      print "s,t" task ",mowing,fixed,7000 years,2026-12-15,03-01..10-31"
+  }'
+} > rare.csv
+head -n 1 closures.csv > nothing-closed.csv
+"$PROGRAM" rare.csv nothing-done.csv nothing-closed.csv --today 2027-01-01 --through 2027-01-31 \
+  > out 2> err
+[ "$(cat out)" = "No visits." ]
+sed '1d; s/^s,\([^,]*\),.*/seasonal: warning: \1 at s has no date in season/' rare.csv \
+  | sed 's/$/ in the four years from 9026-12-15/' | cmp - err

@@ -35,6 +35,25 @@ pub fn Interval.lands_on(self, first: Date, date: Date) -> Bool {
   true
 }
 
+// Returns the earliest date on or after `from` that the interval lands on, or none if that is after
+// the year 9999.
+pub fn Interval.next_landing(self, first: Date, from: Date) -> Date? {
+  claim if result is some(next) { from <= next and @lands_on(first, next) }
+  claim every date: Date {
+    if from <= date and @lands_on(first, date) { result is some(next) and next <= date }
+  }
+
+  if from <= first { return first }
+  days = time.days_between(first, from)
+  months = months_to_reach(first, from)
+  match @unit {
+    :day => first.plus_days(days.round_up(@count))
+    :week => first.plus_days(days.round_up(try @count.checked_mul(7)))
+    :month => first.plus_months(months.round_up(@count))
+    :year => first.plus_months(months.round_up(try @count.checked_mul(12)))
+  }
+}
+
 // Whether `end` is exactly `times` intervals after `start`.
 pub spec fn Interval.spans(self, start: Date, end: Date, times: Int) -> Bool {
   days = time.epoch_day(end) - time.epoch_day(start)
@@ -62,6 +81,12 @@ fn whole_units(unit: Unit, start: Date, end: Date) -> Int? {
 fn whole_months(start: Date, end: Date) -> Int? {
   if end != end.with_day(start.day) { return none }
   (end.year - start.year) * 12 + end.month - start.month
+}
+
+// Returns the fewest whole months that take `start` to `end` or past it.
+fn months_to_reach(start: Date, end: Date) -> Int {
+  months = (end.year - start.year) * 12 + end.month - start.month
+  if end.day > start.day { months + 1 } else { months }
 }
 
 fn divide_exactly(number: Int, divisor: Count) -> Int? {

@@ -27,6 +27,24 @@ test "one interval later" {
   expect interval_of("1 year").after(date("2028-02-29")) == date("2029-02-28")
 }
 
+test "the next landing is the first one on or after a day" {
+  interval = interval_of(each("1 day", "10 days", "2 weeks", "1 month", "5 months", "1 year"))
+  first = date(each("2027-01-01", "2027-01-30", "2027-01-31", "2028-02-29"))
+  var next: Date? = none
+  for day in reverse date("2026-12-01").through(date("2032-12-31")) {
+    if interval.lands_on(first, day) { next = day }
+    if next is not none { expect interval.next_landing(first, day) == next }
+  }
+}
+
+test "there is no landing after the year 9999" {
+  (first, day_after) = (date("2027-01-01"), date("2027-01-02"))
+  longest = Interval { count: Int.max_value(), unit: each(Unit.all) }
+  expect longest.next_landing(first, first) == first
+  expect longest.next_landing(first, day_after) is none
+  expect interval_of("1 year").next_landing(first, date("9999-01-02")) is none
+}
+
 test "there is no date after the year 9999" {
   expect interval_of("1 day").after(date("9999-12-31")) is none
   expect Interval { count: Int.max_value(), unit: each(Unit.all) }.after(date("2027-01-01")) is none

@@ -1,6 +1,6 @@
-// Finds records that have no effect on the calendar. They aren't refused, since a list of closures
-// may cover other people's sites and a log may have retired tasks. But each could be a typing
-// mistake, and a misspelled site would leave its birds unprotected.
+// Finds records that have no effect on the calendar, and rules that will have none for years. They
+// aren't refused, since a list of closures may cover other people's sites and a log may have
+// retired tasks. But each could be a slip that leaves birds unprotected or a job undone.
 import time { Date }
 import ./calendar { Completion, Records, TaskKey, task_key }
 import ./name { Name }
@@ -12,7 +12,10 @@ pub type Warning =
   | completion_in_future(Completion)
   | no_date_in_season(rule: Rule, from: Date)
 
-// An unknown site or task is reported once, however many records name it.
+const days_in_four_years = 1461
+
+// An unknown site or task is reported once, however many records name it. The rules' warnings come
+// last, in the rules' order.
 pub fn find(records: Records, today: Date) -> List<Warning> {
   // No record is ignored in silence.
   claim every closure in records.closures {
@@ -68,7 +71,38 @@ pub fn find(records: Records, today: Date) -> List<Warning> {
     if completion.date > today { warnings.push(:completion_in_future(completion)) }
   }
 
+  for rule in records.rules {
+    invariant every warning in warnings { is_true(warning, records, today) }
+    invariant has_no_repeats(warnings)
+
+    if start_of_gap(rule, today) is some(from) { warnings.push(:no_date_in_season(rule, from)) }
+  }
+
   warnings
+}
+
+// Returns a fixed rule's next date, if that and all its dates in the next four years are out of
+// season.
+fn start_of_gap(rule: Rule, today: Date) -> Date? {
+  claim every from: Date { (result == from) == is_out_of_season(rule, today, from) }
+
+  if rule.repeat is :after_done { return none }
+  start = try rule.interval.next_landing(rule.first, today)
+  var date = start
+  while time.days_between(start, date) <= days_in_four_years {
+    invariant start <= date and rule.interval.lands_on(rule.first, date)
+    invariant every day: Date {
+      if start <= day < date and rule.interval.lands_on(rule.first, day) {
+        not rule.season.has(day)
+      }
+    }
+
+    if rule.season.has(date) { return none }
+    day_after = date.plus_days(1) else break
+    date = rule.interval.next_landing(rule.first, day_after) else break
+  }
+
+  start
 }
 
 spec fn has_site(rules: [Rule], site: Name) -> Bool {
