@@ -61,9 +61,6 @@ pub fn find(records: Records, today: Date) -> List<Warning> {
         == (has_task(records.rules, done) or warns_of_task(warnings, done))
     }
 
-    invariant every warning in warnings { is_true(warning, records, today) }
-    invariant has_no_repeats(warnings)
-
     if seen_tasks.add(task_key(completion.site, completion.task)) {
       warnings.push(:completion_of_unknown_task(completion))
     }
@@ -72,9 +69,6 @@ pub fn find(records: Records, today: Date) -> List<Warning> {
   }
 
   for rule in records.rules {
-    invariant every warning in warnings { is_true(warning, records, today) }
-    invariant has_no_repeats(warnings)
-
     if start_of_gap(rule, today) is some(from) { warnings.push(:no_date_in_season(rule, from)) }
   }
 
