@@ -30,10 +30,9 @@ None.
 - In a month that is too short, a monthly or yearly date is the month's last day. A fixed rule then returns to its own day.
 - A closure covers only the dates that it gives, and doesn't repeat each year.
 - A completion counts even if it is dated inside a closure or out of season. One dated after today is ignored, with a warning.
-- A closure at a site that has no rule, or a completion of a task that has none, gives a warning on standard error. The calendar is still printed, and the exit code is 0. If a warning can't be written, no calendar is printed.
+- A closure at a site that has no rule, or a completion of a task that has none, gives a warning on standard error. The calendar is still printed, and the exit code is 0. With `--sites`, such a closure is refused unless its site is listed. If a warning can't be written, no calendar is printed.
 - The warnings about rules with no date in season come last, one for each such rule, in the rules' order. Closures, completions, `--from` and `--through` make no difference to them, and an `after_done` rule never gets one.
 - A rule has no dates after the year 9999, so one with none left before then gets no such warning.
-- With `--sites`, a closure at a site that isn't listed is refused instead. One at a listed site with no rule still only warns.
 - Unlisted sites are named one to a line, as their file first spells them: the rules' first, and then the closures'. No warnings are printed with them.
 - A closure that bars only work which its site doesn't have gives no warning.
 - Names match regardless of case, invisible characters, spaces at either end, the kind and number of spaces between words, and how an accent, a quote or a dash was typed. A name with nothing visible in it is blank.
