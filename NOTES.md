@@ -5,31 +5,36 @@ None.
 
 ## Rules that must always hold
 1. No visit lands inside a closure that applies to it, even when closures overlap or run back to back.
-2. Work waits no longer than it must: it is done on the first day, from its due date on, when the site is open and the task is in season.
-3. No due date is lost or counted twice. Each is in one visit, which records the dates it replaces, or is listed as still waiting.
+2. Work waits no longer than it must: it is done on the first allowed day from its due date on, and not before today. But if that is fewer than `min_gap` days before the visit that a fixed rule's next date would get, it joins that visit, which may join its own next in turn.
+3. No due date is lost or counted twice. Each that no completion has settled is in one visit, which records the dates it replaces, or is listed as still waiting.
 4. A task never has two visits on one day. What was missed merges into one visit, which is also the regular visit if one falls on reopening day.
-5. A closure never shifts a fixed rule's later dates.
+5. Deferral never shifts a fixed rule's later dates, and a regular visit never moves.
 6. A rule that counts from the last visit is next due one interval after the job was done, so finishing late shifts what follows.
 7. A closure whose site matches no rule is never ignored in silence.
 8. With a list of sites, a calendar is printed only if the site of every rule and closure is on it.
 9. A list that has all of those sites changes nothing in the calendar or the warnings.
 10. A fixed rule is warned of if and only if its first date on or after today is out of season, and so are all of its dates in the 1,461 days after that one.
+11. Every visit is on an allowed day for its task: one that is open, in season, among its working days and not a day off.
+12. No visit is fewer than `min_gap` days after the task's previous visit, or after its latest completion up to today.
+13. The calendar is steady. A later `--through` changes no visit already shown. If a visit is recorded as done on its day, a plan from that day has the same later visits for that task.
+14. Working days, days off and `min_gap` make no difference to the warnings. A file, a command line or a program that doesn't give them needn't mention them.
 
 ## Other rules that a user would notice
-- If a site reopens after the season ends, the work waits for the first open day of a later season.
+- If a site reopens after the season ends, the work waits for the first allowed day of a later season.
 - Work that was due before today and isn't recorded as done is overdue. It is deferred and merged just like work that a closure held up.
 - An `after_done` rule misses one date in a closure, however long, since its next date only exists once the job is done.
 - Both ends of a closure are closed, and the site reopens the day after.
 - A fixed rule keeps its beat through the winter. Its dates outside the season are never due, and aren't made up.
 - An `after_done` date that falls outside the season waits for the season to begin.
-- Doing a job settles everything that was due up to that day. Doing a fixed job early doesn't cancel its coming date.
+- Doing a job settles everything that was due up to that day. A fixed job's latest completion also settles a later date, if the first allowed day from that date on, even one before today, is fewer than `min_gap` days after the completion. A settled date is printed nowhere.
 - Once an `after_done` job has been done, its `first` date no longer matters.
 - A fixed rule with no completions is overdue for all of its dates since `first`.
 - Future visits are planned as if each is made on its day.
-- A deferred visit can fall on any day of the week, and as close as a day to the next regular visit.
+- Unless its rule has `work_days` or a `min_gap`, a deferred visit can fall on any day of the week, and as close as a day to the next regular visit.
+- If dates join a visit that is after `--through`, those up to `--through` are listed as still waiting.
 - In a month that is too short, a monthly or yearly date is the month's last day. A fixed rule then returns to its own day.
 - A closure covers only the dates that it gives, and doesn't repeat each year.
-- A completion counts even if it is dated inside a closure or out of season. One dated after today is ignored, with a warning.
+- A completion counts even if its day isn't an allowed one. One dated after today is ignored, with a warning.
 - A closure at a site that has no rule, or a completion of a task that has none, gives a warning on standard error. The calendar is still printed, and the exit code is 0. With `--sites`, such a closure is refused unless its site is listed. If a warning can't be written, no calendar is printed.
 - The warnings about rules with no date in season come last, one for each such rule, in the rules' order. Closures, completions, `--from` and `--through` make no difference to them, and an `after_done` rule never gets one.
 - A rule has no dates after the year 9999, so one with none left before then gets no such warning.
