@@ -8,6 +8,7 @@ import ./recurrence/model { model, on }
 import ./recurrence/rule { Repeat, Rule, Work }
 import ./recurrence/schedule { Schedule }
 import ./recurrence/season { Season }
+import ./recurrence/work_days { WorkDays, every_day }
 
 // There are few sites, tasks and days, so that records often meet. One site's name begins
 // another's.
@@ -46,6 +47,7 @@ pub data RuleRow {
   unit: Unit,
   first: Day,
   season: SeasonChoice,
+  work_days: WorkDays?,
 }
 
 pub data DoneRow { site: Site, task: Task, spelling: Spelling, day: Day }
@@ -96,6 +98,7 @@ pub fn RuleRow.rule(self) -> Rule {
     interval: @interval(),
     first: on(@first),
     season: @working_season(),
+    work_days: @work_days else every_day,
   }
 }
 
@@ -150,10 +153,11 @@ fn name_cells(site: Site, task: Task, spelling: Spelling) -> Text {
 }
 
 pub fn Estate.rules_file(self) -> Text {
-  var text = "site,task,work,repeat,interval,first,season\n"
+  var text = "site,task,work,repeat,interval,first,season,work_days\n"
   for row in @rules() {
     text += "{name_cells(row.site, row.task, row.spelling)},{row.work.name},{row.repeat.name},"
-    text += "{row.count} {row.unit.name}s,{on(row.first)},{row.season.cell}\n"
+    text += "{row.count} {row.unit.name}s,{on(row.first)},{row.season.cell},"
+    text += "{row.work_days.map(days => "{days}") else ""}\n"
   }
 
   text

@@ -1,17 +1,28 @@
 // Reads the command's CSV files. Each has a header row, with a column for each field of its record.
 import csv
+import format { Flat }
 import ./recurrence/calendar { Completion }
 import ./recurrence/closure { Closure }
 import ./recurrence/name { Name }
 import ./recurrence/rule { Rule }
+import ./recurrence/work_days { WorkDays, every_day }
 
 const options = csv.RecordOptions { trim_cells: true }
+
+// A rule with its optional columns.
+data RuleRow { rule: Flat<Rule>, work_days: WorkDays = every_day }
+
+RuleRow is csv.Csv
 
 data SiteRow { site: Name }
 
 SiteRow is csv.Csv
 
-pub fn read_rules(text: Str) -> List<Rule> { csv.decode<Rule>(text, ',', options) }
+pub fn read_rules(text: Str) -> List<Rule> {
+  rule_options = csv.RecordOptions { ..options, allow_missing: ["work_days"] }
+  rows = csv.decode<RuleRow>(text, ',', rule_options)
+  rows.map(row => Rule { ..row.rule.value, work_days: row.work_days })
+}
 
 pub fn read_completions(text: Str) -> List<Completion> {
   csv.decode<Completion>(text, ',', options)

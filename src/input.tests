@@ -1,4 +1,4 @@
-import ./recurrence/examples { closed, completed, mowing, name_of }
+import ./recurrence/examples { closed, completed, mowing, name_of, work_days_of }
 
 const rules_header = "site,task,work,repeat,interval,first,season\n"
 
@@ -78,4 +78,11 @@ test "a file that could hide a closure or cut one short is refused" {
 test "rules with no season column aren't taken to run all year" {
   text = "site,task,work,repeat,interval,first\nMeadow,Paths,mowing,fixed,1 week,2027-03-01"
   expect read_rules(text) fails _
+}
+
+test "working days are read, and a blank cell means every day" {
+  row = "Meadow,Paths,mowing,fixed,1 week,2027-03-01,all year"
+  weekly = mowing(:fixed, "1 week", "2027-03-01")
+  expect read_rules("work_days,{rules_header} sat..MON ,{row}\n,,,,,,,\n ,{row}")
+    == [Rule { ..weekly, work_days: work_days_of("Mon Sat Sun") }, weekly]
 }

@@ -296,6 +296,20 @@ test "an unlisted name can't erase its refusal from a terminal" with scenarios {
   })
 }
 
+test "a bad work_days is refused with its file, line and column" with scenarios {
+  rules = """
+    site,task,work,repeat,interval,first,season,work_days
+    Meadow,Paths,mowing,fixed,2 weeks,2027-03-15,03-01..10-31,Mon..Fry
+    """
+
+  with_demo(() => {
+    write_file("rules", rules)
+    expect run_command(march) == refused(
+      "rules: work_days: must be days or ranges of days, such as Mon..Wed Fri, on line 2"
+    )
+  })
+}
+
 test "dates that are out of order are refused" with scenarios {
   with_demo(() => {
     expect run_command("{march} --from 2027-03-21")

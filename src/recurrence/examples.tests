@@ -6,6 +6,7 @@ import ./interval { Interval }
 import ./name { Name }
 import ./rule { Repeat, Rule }
 import ./season { Season }
+import ./work_days { WorkDays }
 
 pub fn date(text: Str) -> Date { Date.parse(text) else panic("a test has a bad date") }
 
@@ -13,6 +14,10 @@ pub fn season_of(text: Str) -> Season { Season.read(text) else panic("a test has
 
 pub fn interval_of(text: Str) -> Interval {
   Interval.read(text) else panic("a test has a bad interval")
+}
+
+pub fn work_days_of(text: Str) -> WorkDays {
+  WorkDays.read(text) else panic("a test has bad working days")
 }
 
 pub fn name_of(text: Str) -> Name { Name.of(text) else panic("a test has a blank name") }

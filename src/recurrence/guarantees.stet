@@ -25,6 +25,7 @@ pub spec fn keeps_promises(
 pub spec fn can_work(rule: Rule, closures: [Closure], today: Date, day: Date) -> Bool {
   day >= today
     and rule.season.has(day)
+    and rule.work_days.has(day)
     and every closure in closures { not closure.forbids(rule, day) }
 }
 

@@ -10,18 +10,30 @@ import ./rule { Repeat, Rule, Work }
 import ./schedule { Schedule, Visit, plan }
 import ./season { Season, all_year }
 import ./warnings
+import ./work_days { WorkDays, every_day }
 
 // Days from an origin. The range takes in two new years and a leap day.
 type Offset = Int where 0 <= it <= 450
 type Length = Int where 0 <= it <= 90
 type SmallCount = Int where 1 <= it <= 10
 
-data RuleSketch { work: Work, repeat: Repeat, count: SmallCount, unit: Unit, season: Season? }
+data RuleSketch {
+  work: Work,
+  repeat: Repeat,
+  count: SmallCount,
+  unit: Unit,
+  season: Season?,
+  work_days: WorkDays? = none,
+}
+
 data ClosureSketch { is_elsewhere: Bool, bars: Barred, first: Offset, length: Length }
 
 fn plus(day: Date, days: Int) -> Date { day.plus_days(days) else panic("tests stay near 2027") }
 
 pub fn on(offset: Int) -> Date { plus(date("2027-12-29"), offset) }
+
+// Counts from 0 for Monday. The origin is a Wednesday.
+pub fn weekday(day: Date) -> Int { (time.days_between(on(0), day) + 2).floor_mod(7) }
 
 pub fn advance(start: Date, interval: Interval, times: Int) -> Date {
   units = interval.count * times
@@ -50,7 +62,7 @@ fn deferred(rule: Rule, closures: [Closure], due: Date, today: Date, through: Da
   while day <= through {
     if relevant.first_where(closure => closure.first <= day <= closure.last) is some(closure) {
       day = plus(closure.last, 1)
-    } else if not is_in_season(rule.season, day) {
+    } else if not is_in_season(rule.season, day) or not rule.work_days.is_worked[weekday(day)] {
       day = plus(day, 1)
     } else {
       break
@@ -120,6 +132,7 @@ fn rule_from(sketch: RuleSketch, first: Date) -> Rule {
     interval: Interval { count: sketch.count, unit: sketch.unit },
     first,
     season: sketch.season else all_year,
+    work_days: sketch.work_days else every_day,
   }
 }
 

@@ -4,6 +4,7 @@ import time { Date }
 import ./interval { Interval }
 import ./name { Name }
 import ./season { Season, all_year }
+import ./work_days { WorkDays, every_day }
 
 pub type Work = mowing | inspection
 
@@ -20,9 +21,11 @@ pub data Rule {
   interval: Interval,
   first: Date,
   season: Season = all_year,
+  work_days: WorkDays = every_day,
 }
 
-pub Rule is csv.Csv
+// A field that isn't skipped needs a column in every file that a program decodes as rules.
+pub Rule is csv.Csv { skip work_days }
 
 // Whether the task falls due on `date`, given the day it was last done. Doing a job settles all
 // that was due up to that day.

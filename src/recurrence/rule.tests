@@ -29,3 +29,19 @@ test "a rule that counts from the last visit can fall due out of season" {
   rule = mowing(:after_done, "10 days", "2027-03-01", "03-01..10-31")
   expect due_in_2027(rule, date("2027-10-30")) == "11-09"
 }
+
+test "a program that reads and writes rules as CSV needs none of the optional columns" {
+  text = """
+    site,task,work,repeat,interval,first,season
+    Meadow,Paths,mowing,fixed,2 weeks,2027-03-01,03-01..10-31
+
+    """
+
+  rule = mowing(:fixed, "2 weeks", "2027-03-01", "03-01..10-31")
+  expect csv.decode<Rule>(text, ',') == [rule]
+
+  var writer = csv.Writer.for_programs(',', line_ending: :lf)
+  writer.write_header<Rule>()
+  writer.write_record(rule)
+  expect writer.take_text() == text
+}

@@ -27,8 +27,8 @@ pub fn Visit.replaces(self) -> List<Date> {
 }
 
 // Plans a task from `today` up to and including `through`, supposing that each visit is made on
-// its day. Work that is overdue, closed off or out of season piles up until a day when it can be
-// done, and one visit then clears it all.
+// its day. Work that is overdue, or due on a day that isn't allowed, piles up until a day when it
+// can be done, and one visit then clears it all.
 pub fn plan(
   rule: Rule,
   last_done: Date?,
@@ -79,5 +79,8 @@ pub fn plan(
 fn is_workable(rule: Rule, closures: [Closure], today: Date, day: Date) -> Bool {
   claim result == can_work(rule, closures, today, day)
 
-  day >= today and rule.season.has(day) and not closures.any(closure => closure.forbids(rule, day))
+  day >= today
+    and rule.season.has(day)
+    and rule.work_days.has(day)
+    and not closures.any(closure => closure.forbids(rule, day))
 }

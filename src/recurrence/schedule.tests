@@ -1,4 +1,4 @@
-import ./examples { closed, date, dates_text, mowing }
+import ./examples { closed, date, dates_text, mowing, work_days_of }
 import ./rule { Repeat }
 
 // Every other Monday from March to October.
@@ -115,4 +115,18 @@ test "a closure may last to the end of time" {
   rule = mowing(each(Repeat.all), "3 days", "9999-12-27")
   expect planned(rule, [closed("9999-12-28", "9999-12-31")], "9999-12-31", "9999-12-27")
     == "9999-12-27 waiting[9999-12-30]"
+}
+
+test "work waits for a working day, and only an after_done rule counts on from there" {
+  work_days = work_days_of("Mon..Wed")
+  expect planned(Rule { ..ten_days_after(), work_days }, [], "2027-03-31")
+    == "03-01 03-15[03-11] 03-29[03-25]"
+  expect planned(Rule { ..ten_days_after(), work_days, repeat: :fixed }, [], "2027-03-31")
+    == "03-01 03-15[03-11] 03-22[03-21] 03-31"
+}
+
+test "work that is due on the season's last weekend waits for the next season" {
+  rule = Rule { ..fortnightly(), first: date("2027-10-30"), work_days: work_days_of("Mon..Fri") }
+  expect planned(rule, [], "2028-02-29") == "waiting[10-30]"
+  expect planned(rule, [], "2028-03-01") == "2028-03-01[10-30]"
 }
