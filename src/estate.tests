@@ -2,6 +2,7 @@
 // and only spells them as it writes its files, so it doesn't rely on how the code matches names.
 import time { Date }
 import ./recurrence/closure { Barred, Closure }
+import ./recurrence/days_off { Holiday }
 import ./recurrence/examples { name_of, season_of }
 import ./recurrence/interval { Interval, Unit }
 import ./recurrence/model { model, on }
@@ -52,17 +53,20 @@ pub data RuleRow {
 
 pub data DoneRow { site: Site, task: Task, spelling: Spelling, day: Day }
 pub data ClosureRow { site: Site, spelling: Spelling, bars: Barred, first: Day, length: Length }
+pub data HolidayRow { first: Day, days: SmallCount }
 pub data SiteRow { site: Site, spelling: Spelling }
 
 type Rules = List<RuleRow> where it.size <= 10
 type Completions = List<DoneRow> where it.size <= 8
 type Closures = List<ClosureRow> where it.size <= 8
+type Holidays = List<HolidayRow> where it.size <= 6
 pub type SiteRows = List<SiteRow> where it.size <= 6
 
 pub data Estate {
   rule_rows: Rules,
   completions: Completions,
   closures: Closures,
+  holiday_rows: Holidays,
   start: Length,
   hidden_days: Length?,
   shown_days: Day,
@@ -86,6 +90,10 @@ pub fn Estate.last_done(self, rule: RuleRow) -> Date? {
   })
 
   rows.map(row => on(row.day)).max()
+}
+
+pub fn Estate.holidays(self) -> List<Holiday> {
+  @holiday_rows.map(row => Holiday { first: on(row.first), last: on(row.first + row.days - 1) })
 }
 
 // The model is given each site under one name, whatever the files call it.
@@ -112,7 +120,7 @@ pub fn Estate.modeled(self, row: RuleRow) -> Schedule {
     }
   })
 
-  model(row.rule(), @last_done(row), closures, @today(), @through())
+  model(row.rule(), @last_done(row), closures, @today(), @through(), @holidays())
 }
 
 pub fn RuleRow.printed_cells(self) -> List<Text> {
@@ -178,6 +186,13 @@ pub fn Estate.closures_file(self) -> Text {
     site = cell(row.site.spelled(row.spelling), row.spelling)
     text += "{site},{row.bars.name},{on(row.first)},{on(row.last())}\n"
   }
+
+  text
+}
+
+pub fn Estate.days_off_file(self) -> Text {
+  var text = "first,last\n"
+  for holiday in @holidays() { text += "{holiday.first},{holiday.last}\n" }
 
   text
 }

@@ -3,6 +3,7 @@ import csv
 import format { Flat }
 import ./recurrence/calendar { Completion }
 import ./recurrence/closure { Closure }
+import ./recurrence/days_off { Holiday }
 import ./recurrence/name { Name }
 import ./recurrence/rule { Rule }
 import ./recurrence/work_days { WorkDays, every_day }
@@ -29,6 +30,8 @@ pub fn read_completions(text: Str) -> List<Completion> {
 }
 
 pub fn read_closures(text: Str) -> List<Closure> { csv.decode<Closure>(text, ',', options) }
+
+pub fn read_holidays(text: Str) -> List<Holiday> { csv.decode<Holiday>(text, ',', options) }
 
 pub fn read_sites(text: Str) -> List<Name> {
   csv.decode<SiteRow>(text, ',', options).map(row => row.site)

@@ -7,6 +7,7 @@ import unix { Stderr }
 import zone
 import ./input
 import ./recurrence/calendar { Records }
+import ./recurrence/days_off { DaysOff, no_days_off }
 import ./recurrence/name { Name }
 import ./recurrence/sites { UnlistedSites, are_all_listed, check_sites }
 import ./recurrence/warnings { Warning }
@@ -14,13 +15,15 @@ import ./report
 
 // Prints a calendar of mowing and inspections that keeps clear of nesting closures.
 data Options {
-  rules: cli.File,     // CSV with site,task,work,repeat,interval,first,season
-  done: cli.File,      // CSV with site,task,date
-  closures: cli.File,  // CSV with site,bars,first,last
-  sites: cli.File?,    // CSV with site; refuse a rule or a closure at any other site
-  through: Date,       // the calendar's last day
-  today: Date?,        // plan as if it were this day; earlier work that isn't done is overdue
-  from: Date?,         // hide the visits before this day
+  // CSV with site,task,work,repeat,interval,first,season, and optionally work_days
+  rules: cli.File,
+  done: cli.File,       // CSV with site,task,date
+  closures: cli.File,   // CSV with site,bars,first,last
+  sites: cli.File?,     // CSV with site; refuse a rule or a closure at any other site
+  days_off: cli.File?,  // CSV with first,last; nobody works on these days, at any site
+  through: Date,        // the calendar's last day
+  today: Date?,         // plan as if it were this day; earlier work that isn't done is overdue
+  from: Date?,          // hide the visits before this day
 }
 
 Options is cli.Cli {
@@ -28,6 +31,7 @@ Options is cli.Cli {
   done as "DONE",
   closures as "CLOSURES",
   sites as "--sites FILE",
+  days_off as "--days-off FILE",
   through as "--through DATE",
   today as "--today DATE",
   from as "--from DATE"
@@ -39,6 +43,11 @@ type Output { warnings: List<Warning>, calendar: Text }
 fn load<T: Owned, E: Shown>(file: cli.File, parse: fn(Str) -> List<T> fails E) -> List<T> {
   text = io.read_text(file.path()) catch e { fail Refusal { message: e.unquoted() } }
   parse(text) catch e { fail Refusal { message: "{file.text()}: {e}" } }
+}
+
+fn load_days_off(given: cli.File?) -> DaysOff {
+  file = given else return no_days_off
+  DaysOff.of(load(file, input.read_holidays))
 }
 
 fn local_today() -> Date {
@@ -68,6 +77,7 @@ fn prepare_output(options: Options) -> Output {
     rules: load(options.rules, input.read_rules),
     completions: load(options.done, input.read_completions),
     closures: load(options.closures, input.read_closures),
+    days_off: load_days_off(options.days_off),
   }
 
   if options.sites is some(file) { check_sites(records, load(file, input.read_sites)) }

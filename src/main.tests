@@ -310,6 +310,62 @@ test "a bad work_days is refused with its file, line and column" with scenarios 
   })
 }
 
+test "work waits for a working day that isn't a day off" with scenarios {
+  rules = """
+    site,task,work,repeat,interval,first,season,work_days
+    Meadow,Fences,inspection,fixed,1 month,2027-02-27,all year,Mon..Fri
+    Meadow,Banks,mowing,after_done,10 days,2027-03-17,03-01..10-31,tue THU
+    Meadow,Paths,mowing,fixed,2 weeks,2027-03-12,03-01..10-31,Sat..Mon
+    Meadow,Verges,mowing,fixed,2 weeks,2027-03-14,03-01..10-31,
+    """
+
+  stdout = """
+    Mon 2027-03-01  Meadow  Fences  inspection  replaces 2027-02-27
+    Sat 2027-03-13  Meadow  Paths   mowing      replaces 2027-03-12
+    Sun 2027-03-14  Meadow  Verges  mowing
+    Thu 2027-03-18  Meadow  Banks   mowing      replaces 2027-03-17
+    Tue 2027-03-30  Meadow  Fences  inspection  replaces 2027-03-27
+    Tue 2027-03-30  Meadow  Banks   mowing      replaces 2027-03-28
+    Tue 2027-03-30  Meadow  Verges  mowing      replaces 2027-03-28
+    Sat 2027-04-03  Meadow  Paths   mowing      replaces 2027-03-26
+    Sat 2027-04-10  Meadow  Paths   mowing      replaces 2027-04-09
+    Sun 2027-04-11  Meadow  Verges  mowing
+    Tue 2027-04-13  Meadow  Banks   mowing      replaces 2027-04-09
+
+    """
+
+  with_demo(() => {
+    write_file("rules", rules)
+    write_file("done", "site,task,date\n")
+    write_file("closures", "site,bars,first,last\n")
+    write_file("off", "first,last\n2027-03-26,2027-03-28\n2027-03-28,2027-03-29\n")
+    expect run_command("rules done closures --days-off off --today 2027-02-27 --through 2027-04-13")
+      == CommandResult { stdout }
+  })
+}
+
+test "days off that can't be read or end before they begin are refused" with scenarios {
+  with_demo(() => {
+    expect run_command("{march} --days-off lost") == refused("lost: no such file or folder")
+
+    (text, message) = each(
+      ("first\n2027-03-15\n", "last: there's no column with this name, on line 1"),
+      ("first,last\n2027-03-15,\n", "last: must be a date, such as 2026-01-02, on line 2"),
+      ("first,last\n2027-03-15,2027-03-14\n", "the holiday ends before it begins, on line 2"),
+    )
+
+    write_file("off", text)
+    expect run_command("{march} --days-off off") == refused("off: {message}")
+  })
+}
+
+test "a file of days off with only a header changes nothing" with scenarios {
+  with_demo(() => {
+    write_file("off", "note,last,first\n")
+    expect run_command("{march} --days-off off") == CommandResult { stdout: march_visits }
+  })
+}
+
 test "dates that are out of order are refused" with scenarios {
   with_demo(() => {
     expect run_command("{march} --from 2027-03-21")
@@ -353,13 +409,18 @@ test "a damaged file gives a calendar or a refusal, never a crash" (
   })
 }
 
-// Writes a generated estate's three files, and returns the arguments that run the command on them.
+// Writes a generated estate's files, and returns the arguments that run the command on them.
 fn set_up(estate: Estate, from: Date?) -> Text {
   write_file("rules", estate.rules_file())
   write_file("done", estate.done_file())
   write_file("closures", estate.closures_file())
   var arguments = "rules done closures --today {estate.today()} --through {estate.through()}"
   if from is some(day) { arguments += " --from {day}" }
+  if not estate.holidays().is_empty() {
+    write_file("off", estate.days_off_file())
+    arguments += " --days-off off"
+  }
+
   arguments
 }
 

@@ -1,9 +1,10 @@
-// The library's way in: plans every task from the rules, completed work and closures.
+// The library's way in: plans every task from the rules, completed work, closures and days off.
 part end_to_end
 
 import csv
 import time { Date }
 import ./closure { Closure }
+import ./days_off { DaysOff, no_days_off }
 import ./guarantees { are_distinct, can_work, fixed_dates_never_shift, keeps_promises }
 import ./name { Name }
 import ./rule { Rule }
@@ -18,6 +19,7 @@ pub data Records {
   rules: List<Rule>,
   completions: List<Completion> = [],
   closures: List<Closure> = [],
+  days_off: DaysOff = no_days_off,
 }
 
 // It has one task for each rule, in the rules' order.
@@ -44,7 +46,9 @@ pub fn Records.calendar(self, today: Date, through: Date) -> Calendar fails Dupl
     every task in result.tasks {
       key = TaskKey { site: task.rule.site.key, task: task.rule.task.key }
       is_latest(task.last_done, @completions, key, today)
-        and keeps_promises(task.schedule, task.rule, task.last_done, @closures, today, through)
+        and keeps_promises(
+          task.schedule, task.rule, task.last_done, @closures, @days_off, today, through,
+        )
     }
   }
 
@@ -70,12 +74,13 @@ pub fn Records.calendar(self, today: Date, through: Date) -> Calendar fails Dupl
   for rule in @rules {
     done = last_done.get(task_key(rule.site, rule.task))
     closures = closures_at(closures_by_site, rule.site)
-    schedule = plan(rule, done, closures, today, through)
+    schedule = plan(rule, done, closures, today, through, @days_off)
     prove every day: Date {
-      can_work(rule, closures, today, day) == can_work(rule, @closures, today, day)
+      can_work(rule, closures, @days_off, today, day)
+        == can_work(rule, @closures, @days_off, today, day)
     }
 
-    prove keeps_promises(schedule, rule, done, @closures, today, through)
+    prove keeps_promises(schedule, rule, done, @closures, @days_off, today, through)
     tasks.push(PlannedTask { rule, last_done: done, schedule })
   }
 

@@ -44,7 +44,7 @@ pub proof fn no_fixed_date_is_lost(
     spec task = calendar.tasks[at]
     prove task.rule == rule
     fixed_dates_never_shift(
-      task.schedule, rule, task.last_done, records.closures, today, through, day,
+      task.schedule, rule, task.last_done, records.closures, records.days_off, today, through, day,
     )
     visits_are_listed(calendar.tasks, at)
   }

@@ -2,6 +2,7 @@
 import time { Date }
 import ./calendar { Completion }
 import ./closure { Closure }
+import ./days_off { Holiday }
 import ./interval { Interval }
 import ./name { Name }
 import ./rule { Repeat, Rule }
@@ -43,6 +44,10 @@ pub fn dates_text(dates: [Date]) -> Text {
 // A closure that bars mowing at the site "Meadow".
 pub fn closed(first: Str, last: Str) -> Closure {
   Closure { site: name_of("Meadow"), bars: :mowing, first: date(first), last: date(last) }
+}
+
+pub fn holiday(first: Str, last: Str) -> Holiday {
+  Holiday { first: date(first), last: date(last) }
 }
 
 pub fn completed(site: Str, task: Str, day: Str) -> Completion {

@@ -1,6 +1,7 @@
 // What a schedule promises, in the terms that the claims on `plan` and `calendar` use.
 import time { Date }
 import ./closure { Closure }
+import ./days_off { DaysOff }
 import ./rule { Rule }
 import ./schedule { Schedule, Visit }
 
@@ -9,37 +10,57 @@ pub spec fn keeps_promises(
   rule: Rule,
   last_done: Date?,
   closures: [Closure],
+  days_off: DaysOff,
   today: Date,
   through: Date,
 ) -> Bool {
   visits = schedule.visits
-  are_allowed(visits, rule, closures, today)
+  are_allowed(visits, rule, closures, days_off, today)
     and (every visit in visits { visit.date <= through })
-    and are_prompt(visits, rule, closures, today)
-    and must_wait(schedule.waiting, rule, closures, today, through)
+    and are_prompt(visits, rule, closures, days_off, today)
+    and must_wait(schedule.waiting, rule, closures, days_off, today, through)
     and are_distinct(visits)
     and take_all_due(visits, rule, last_done)
     and is_all_due(schedule.waiting, rule, done_after(visits, visits.size, last_done), through)
 }
 
-pub spec fn can_work(rule: Rule, closures: [Closure], today: Date, day: Date) -> Bool {
+pub spec fn can_work(
+  rule: Rule,
+  closures: [Closure],
+  days_off: DaysOff,
+  today: Date,
+  day: Date,
+) -> Bool {
   day >= today
     and rule.season.has(day)
     and rule.work_days.has(day)
+    and not days_off.has(day)
     and every closure in closures { not closure.forbids(rule, day) }
 }
 
 // Each visit is on a day when the work is allowed.
-pub spec fn are_allowed(visits: [Visit], rule: Rule, closures: [Closure], today: Date) -> Bool {
-  every visit in visits { can_work(rule, closures, today, visit.date) }
+pub spec fn are_allowed(
+  visits: [Visit],
+  rule: Rule,
+  closures: [Closure],
+  days_off: DaysOff,
+  today: Date,
+) -> Bool {
+  every visit in visits { can_work(rule, closures, days_off, today, visit.date) }
 }
 
 // No visit could have been made sooner for any of its due dates.
-pub spec fn are_prompt(visits: [Visit], rule: Rule, closures: [Closure], today: Date) -> Bool {
+pub spec fn are_prompt(
+  visits: [Visit],
+  rule: Rule,
+  closures: [Closure],
+  days_off: DaysOff,
+  today: Date,
+) -> Bool {
   every visit in visits {
     every due in visit.due_dates {
       every day: Date {
-        if due <= day < visit.date { not can_work(rule, closures, today, day) }
+        if due <= day < visit.date { not can_work(rule, closures, days_off, today, day) }
       }
     }
   }
@@ -50,12 +71,13 @@ spec fn must_wait(
   waiting: [Date],
   rule: Rule,
   closures: [Closure],
+  days_off: DaysOff,
   today: Date,
   through: Date,
 ) -> Bool {
   every due in waiting {
     every day: Date {
-      if due <= day <= through { not can_work(rule, closures, today, day) }
+      if due <= day <= through { not can_work(rule, closures, days_off, today, day) }
     }
   }
 }
@@ -93,12 +115,13 @@ pub proof fn fixed_dates_never_shift(
   rule: Rule,
   last_done: Date?,
   closures: [Closure],
+  days_off: DaysOff,
   today: Date,
   through: Date,
   day: Date,
 ) {
   require rule.repeat is :fixed
-  require keeps_promises(schedule, rule, last_done, closures, today, through)
+  require keeps_promises(schedule, rule, last_done, closures, days_off, today, through)
 
   spec visits = schedule.visits
   spec is_on_beat = rule.interval.lands_on(rule.first, day) and rule.season.has(day)
@@ -106,7 +129,7 @@ pub proof fn fixed_dates_never_shift(
   spec is_due = is_on_beat and not is_settled and day <= through
 
   claim is_due == (schedule.waiting.has(day) or any visit in visits { visit.due_dates.has(day) })
-  claim if is_due and can_work(rule, closures, today, day) {
+  claim if is_due and can_work(rule, closures, days_off, today, day) {
     any visit in visits { visit.date == day and visit.due_dates.has(day) }
   }
 
@@ -129,11 +152,12 @@ pub proof fn no_date_is_repeated(
   rule: Rule,
   last_done: Date?,
   closures: [Closure],
+  days_off: DaysOff,
   today: Date,
   through: Date,
   day: Date,
 ) {
-  require keeps_promises(schedule, rule, last_done, closures, today, through)
+  require keeps_promises(schedule, rule, last_done, closures, days_off, today, through)
 
   spec visits = schedule.visits
 
@@ -150,11 +174,12 @@ pub proof fn regular_visits_follow_the_rule(
   rule: Rule,
   last_done: Date?,
   closures: [Closure],
+  days_off: DaysOff,
   today: Date,
   through: Date,
   at: Int,
 ) {
-  require keeps_promises(schedule, rule, last_done, closures, today, through)
+  require keeps_promises(schedule, rule, last_done, closures, days_off, today, through)
   require 0 <= at < schedule.visits.size
 
   spec visit = schedule.visits[at]
@@ -178,17 +203,18 @@ pub proof fn only_missed_dates_are_replaced(
   rule: Rule,
   last_done: Date?,
   closures: [Closure],
+  days_off: DaysOff,
   today: Date,
   through: Date,
   at: Int,
 ) {
-  require keeps_promises(schedule, rule, last_done, closures, today, through)
+  require keeps_promises(schedule, rule, last_done, closures, days_off, today, through)
   require 0 <= at < schedule.visits.size
 
   spec visit = schedule.visits[at]
 
   claim every day in visit.replaces() {
-    day < visit.date and not can_work(rule, closures, today, day)
+    day < visit.date and not can_work(rule, closures, days_off, today, day)
   }
 
   claim every i in 0..visit.replaces().size {

@@ -4,6 +4,7 @@
 import time { Date }
 import ./calendar { Records }
 import ./closure { Barred, Closure }
+import ./days_off { DaysOff, Holiday }
 import ./examples { closed, date, mowing, name_of }
 import ./interval { Interval, Unit }
 import ./rule { Repeat, Rule, Work }
@@ -15,6 +16,7 @@ import ./work_days { WorkDays, every_day }
 // Days from an origin. The range takes in two new years and a leap day.
 type Offset = Int where 0 <= it <= 450
 type Length = Int where 0 <= it <= 90
+type ShortLength = Int where 0 <= it <= 16
 type SmallCount = Int where 1 <= it <= 10
 
 data RuleSketch {
@@ -27,6 +29,11 @@ data RuleSketch {
 }
 
 data ClosureSketch { is_elsewhere: Bool, bars: Barred, first: Offset, length: Length }
+pub data HolidaySketch { first: Offset, length: ShortLength }
+
+pub fn HolidaySketch.holiday(self) -> Holiday {
+  Holiday { first: on(@first), last: on(@first + @length) }
+}
 
 fn plus(day: Date, days: Int) -> Date { day.plus_days(days) else panic("tests stay near 2027") }
 
@@ -53,7 +60,14 @@ pub fn is_in_season(season: Season, day: Date) -> Bool {
 }
 
 // Returns the day on which work that is due on `due` gets done, or some day after `through`.
-fn deferred(rule: Rule, closures: [Closure], due: Date, today: Date, through: Date) -> Date {
+fn deferred(
+  rule: Rule,
+  closures: [Closure],
+  holidays: [Holiday],
+  due: Date,
+  today: Date,
+  through: Date,
+) -> Date {
   relevant = closures.filter(closure => {
     "{closure.site}" == "{rule.site}" and ["all", rule.work.name].has(closure.bars.name)
   })
@@ -62,6 +76,9 @@ fn deferred(rule: Rule, closures: [Closure], due: Date, today: Date, through: Da
   while day <= through {
     if relevant.first_where(closure => closure.first <= day <= closure.last) is some(closure) {
       day = plus(closure.last, 1)
+    } else if holidays.first_where(holiday => holiday.first <= day <= holiday.last)
+        is some(holiday) {
+      day = plus(holiday.last, 1)
     } else if not is_in_season(rule.season, day) or not rule.work_days.is_worked[weekday(day)] {
       day = plus(day, 1)
     } else {
@@ -72,7 +89,14 @@ fn deferred(rule: Rule, closures: [Closure], due: Date, today: Date, through: Da
   day
 }
 
-pub fn model(rule: Rule, done: Date?, closures: [Closure], today: Date, through: Date) -> Schedule {
+pub fn model(
+  rule: Rule,
+  done: Date?,
+  closures: [Closure],
+  today: Date,
+  through: Date,
+  holidays: [Holiday] = [],
+) -> Schedule {
   var moves = List<(Date, Date)>()  // Each is a due date and the day that it moves to.
   match rule.repeat {
     :fixed => {
@@ -80,7 +104,7 @@ pub fn model(rule: Rule, done: Date?, closures: [Closure], today: Date, through:
       while due <= through {
         is_settled = done is some(day) and due <= day
         if is_in_season(rule.season, due) and not is_settled {
-          moves.push((due, deferred(rule, closures, due, today, through)))
+          moves.push((due, deferred(rule, closures, holidays, due, today, through)))
         }
 
         times += 1
@@ -90,7 +114,7 @@ pub fn model(rule: Rule, done: Date?, closures: [Closure], today: Date, through:
     :after_done => {
       var due = done.map(day => advance(day, rule.interval, 1)) else rule.first
       while due <= through {
-        day = deferred(rule, closures, due, today, through)
+        day = deferred(rule, closures, holidays, due, today, through)
         moves.push((due, day))
         due = advance(day, rule.interval, 1)
       }
@@ -148,6 +172,7 @@ fn closure_from(sketch: ClosureSketch) -> Closure {
 test "a plan matches the model" (
   sketch: RuleSketch,
   spans: List<ClosureSketch>,
+  breaks: List<HolidaySketch>,
   first: Offset,
   done: Offset?,
   today: Offset,
@@ -155,10 +180,11 @@ test "a plan matches the model" (
 ) {
   rule = rule_from(sketch, on(first))
   closures = spans.map(closure_from)
+  holidays = breaks.map(span => span.holiday())
   last_done = done.map(offset => on(offset))
   through = on(today + days_ahead)
-  expect plan(rule, last_done, closures, on(today), through)
-    == model(rule, last_done, closures, on(today), through)
+  expect plan(rule, last_done, closures, on(today), through, DaysOff.of(holidays))
+    == model(rule, last_done, closures, on(today), through, holidays)
 }
 
 test "dates wait in order when overlapping closures run past the calendar's end" {
@@ -178,13 +204,15 @@ test "dates wait in order when overlapping closures run past the calendar's end"
 test "making the first visit on its day leaves the rest of the plan as it was" (
   sketch: RuleSketch,
   spans: List<ClosureSketch>,
+  breaks: List<HolidaySketch>,
   today: Offset,
 ) {
   rule = rule_from(sketch, on(0))
   closures = spans.map(closure_from)
-  before = plan(rule, none, closures, on(today), on(800))
+  days_off = DaysOff.of(breaks.map(span => span.holiday()))
+  before = plan(rule, none, closures, on(today), on(800), days_off)
   made = before.visits.first() else return
-  after = plan(rule, made.date, closures, made.date, on(800))
+  after = plan(rule, made.date, closures, made.date, on(800), days_off)
   expect after.visits == before.visits[1..] and after.waiting == before.waiting
 }
 

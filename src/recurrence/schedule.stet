@@ -1,6 +1,7 @@
 // Plans the visits of one task.
 import time { Date }
 import ./closure { Closure }
+import ./days_off { DaysOff, no_days_off }
 import ./guarantees {
   are_allowed, are_distinct, are_prompt, can_work, done_after, keeps_promises, take_all_due,
 }
@@ -35,8 +36,9 @@ pub fn plan(
   closures: [Closure],
   today: Date,
   through: Date,
+  days_off: DaysOff = no_days_off,
 ) -> Schedule {
-  claim keeps_promises(result, rule, last_done, closures, today, through)
+  claim keeps_promises(result, rule, last_done, closures, days_off, today, through)
 
   var visits = List<Visit>(), waiting = List<Date>(), done = last_done
   start = last_done else rule.first
@@ -46,8 +48,8 @@ pub fn plan(
       time.days_between(start, visit.date) < at and visit.date <= through
     }
 
-    invariant are_allowed(visits, rule, closures, today)
-    invariant are_prompt(visits, rule, closures, today)
+    invariant are_allowed(visits, rule, closures, days_off, today)
+    invariant are_prompt(visits, rule, closures, days_off, today)
     invariant are_distinct(visits)
     invariant take_all_due(visits, rule, last_done)
     invariant every i in 0..waiting.size {
@@ -61,13 +63,13 @@ pub fn plan(
     invariant every due in waiting {
       every other: Date {
         if due <= other and time.days_between(start, other) < at {
-          not can_work(rule, closures, today, other)
+          not can_work(rule, closures, days_off, today, other)
         }
       }
     }
 
     if rule.is_due(day, done) { waiting.push(day) }
-    if not waiting.is_empty() and is_workable(rule, closures, today, day) {
+    if not waiting.is_empty() and is_workable(rule, closures, days_off, today, day) {
       visits.push(Visit { date: day, due_dates: replace(edit waiting, []) })
       done = day
     }
@@ -76,11 +78,12 @@ pub fn plan(
   Schedule { visits, waiting }
 }
 
-fn is_workable(rule: Rule, closures: [Closure], today: Date, day: Date) -> Bool {
-  claim result == can_work(rule, closures, today, day)
+fn is_workable(rule: Rule, closures: [Closure], days_off: DaysOff, today: Date, day: Date) -> Bool {
+  claim result == can_work(rule, closures, days_off, today, day)
 
   day >= today
     and rule.season.has(day)
     and rule.work_days.has(day)
+    and not days_off.has(day)
     and not closures.any(closure => closure.forbids(rule, day))
 }
