@@ -4,6 +4,7 @@ import format { Flat }
 import ./recurrence/calendar { Completion }
 import ./recurrence/closure { Closure }
 import ./recurrence/days_off { Holiday }
+import ./recurrence/interval { Count }
 import ./recurrence/name { Name }
 import ./recurrence/rule { Rule }
 import ./recurrence/work_days { WorkDays, every_day }
@@ -11,7 +12,9 @@ import ./recurrence/work_days { WorkDays, every_day }
 const options = csv.RecordOptions { trim_cells: true }
 
 // A rule with its optional columns.
-data RuleRow { rule: Flat<Rule>, work_days: WorkDays = every_day }
+data RuleRow { rule: Flat<Rule>, work_days: WorkDays = every_day, min_gap: Count? }
+  where rule.value.interval.is_at_least(min_gap else 1),
+    "min_gap: can't be longer than the interval, counting a month as 28 days and a year as 365"
 
 RuleRow is csv.Csv
 
@@ -20,9 +23,9 @@ data SiteRow { site: Name }
 SiteRow is csv.Csv
 
 pub fn read_rules(text: Str) -> List<Rule> {
-  rule_options = csv.RecordOptions { ..options, allow_missing: ["work_days"] }
+  rule_options = csv.RecordOptions { ..options, allow_missing: ["work_days", "min_gap"] }
   rows = csv.decode<RuleRow>(text, ',', rule_options)
-  rows.map(row => Rule { ..row.rule.value, work_days: row.work_days })
+  rows.map(row => Rule { ..row.rule.value, work_days: row.work_days, min_gap: row.min_gap else 1 })
 }
 
 pub fn read_completions(text: Str) -> List<Completion> {

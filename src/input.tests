@@ -86,3 +86,29 @@ test "working days are read, and a blank cell means every day" {
   expect read_rules("work_days,{rules_header} sat..MON ,{row}\n,,,,,,,\n ,{row}")
     == [Rule { ..weekly, work_days: work_days_of("Mon Sat Sun") }, weekly]
 }
+
+fn gap_read(repeat: Str, interval: Str, cell: Str) -> Text {
+  row = "{cell},A,Paths,mowing,{repeat},{interval},2027-03-01,all year"
+  rules = read_rules("min_gap,{rules_header}{row}") catch e { return "{e}" }
+  "{rules[0].min_gap}"
+}
+
+test "a blank min_gap is 1" { expect gap_read("fixed", "1 day", each("", " ")) == "1" }
+
+test "min_gap can be as long as the interval and no longer, for either kind of rule" {
+  repeat = each("fixed", "after_done")
+  (interval, days) = each(("3 days", 3), ("2 weeks", 14), ("12 months", 336), ("4 years", 1460))
+  expect gap_read(repeat, interval, "{days}") == "{days}"
+  expect gap_read(repeat, interval, "{days + 1}").starts_with("min_gap: can't be longer than")
+}
+
+test "an interval with too many days to count can have any min_gap" {
+  most = "{Int.max_value()}"
+  expect gap_read("fixed", "{most} years", most) == most
+}
+
+test "a min_gap that isn't a whole number from 1 up is refused" {
+  expect gap_read("fixed", "1 week", each("0", "-1")) == "min_gap: must be at least 1, on line 2"
+  expect gap_read("fixed", "1 week", each("2.5", "two", "2 days"))
+    == "min_gap: must be a whole number, on line 2"
+}

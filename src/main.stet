@@ -15,7 +15,7 @@ import ./report
 
 // Prints a calendar of mowing and inspections that keeps clear of nesting closures.
 data Options {
-  // CSV with site,task,work,repeat,interval,first,season, and optionally work_days
+  // CSV with site,task,work,repeat,interval,first,season[,work_days,min_gap]
   rules: cli.File,
   done: cli.File,       // CSV with site,task,date
   closures: cli.File,   // CSV with site,bars,first,last

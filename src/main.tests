@@ -366,6 +366,19 @@ test "a file of days off with only a header changes nothing" with scenarios {
   })
 }
 
+test "a min_gap that is too long is refused with its file, line and column" with scenarios {
+  rules = """
+    site,task,work,repeat,interval,first,season,min_gap
+    Meadow,Fences,inspection,fixed,1 month,2027-03-15,03-01..10-31,29
+    """
+
+  reason = "can't be longer than the interval, counting a month as 28 days and a year as 365"
+  with_demo(() => {
+    write_file("rules", rules)
+    expect run_command(march) == refused("rules: min_gap: {reason}, on line 2")
+  })
+}
+
 test "dates that are out of order are refused" with scenarios {
   with_demo(() => {
     expect run_command("{march} --from 2027-03-21")

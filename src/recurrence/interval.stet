@@ -2,7 +2,13 @@
 import time { Date }
 
 pub type Count = Int where it >= 1
-pub type Unit = day | week | month | year
+
+pub table Unit | fewest_days: Int {
+  day          | 1
+  week         | 7
+  month        | 28
+  year         | 365
+}
 
 // Written as "2 weeks" or "1 year".
 pub data Interval { count: Count, unit: Unit }
@@ -52,6 +58,13 @@ pub fn Interval.next_landing(self, first: Date, from: Date) -> Date? {
     :month => first.plus_months(months.round_up(@count))
     :year => first.plus_months(months.round_up(try @count.checked_mul(12)))
   }
+}
+
+// Whether the interval is `days` long or longer, even in the shortest months and years.
+pub fn Interval.is_at_least(self, days: Count) -> Bool {
+  claim result == (days <= @count * @unit.fewest_days)
+
+  (days - 1) / @unit.fewest_days < @count
 }
 
 // Whether `end` is exactly `times` intervals after `start`.

@@ -1,7 +1,7 @@
 // Rules, which say when a task falls due. They know nothing of closures.
 import csv
 import time { Date }
-import ./interval { Interval }
+import ./interval { Count, Interval }
 import ./name { Name }
 import ./season { Season, all_year }
 import ./work_days { WorkDays, every_day }
@@ -22,10 +22,14 @@ pub data Rule {
   first: Date,
   season: Season = all_year,
   work_days: WorkDays = every_day,
-}
+  min_gap: Count = 1,  // the fewest days from one visit to the next
+} where interval.is_at_least(min_gap)
 
 // A field that isn't skipped needs a column in every file that a program decodes as rules.
-pub Rule is csv.Csv { skip work_days }
+pub Rule is csv.Csv {
+  skip work_days
+  skip min_gap
+}
 
 // Whether the task falls due on `date`, given the day it was last done. Doing a job settles all
 // that was due up to that day.
