@@ -5,7 +5,7 @@ import ./recurrence/closure { Barred, Closure }
 import ./recurrence/days_off { Holiday }
 import ./recurrence/examples { name_of, season_of }
 import ./recurrence/interval { Interval, Unit }
-import ./recurrence/model { model, on }
+import ./recurrence/model { GapChoice, model, on }
 import ./recurrence/rule { Repeat, Rule, Work }
 import ./recurrence/schedule { Schedule }
 import ./recurrence/season { Season }
@@ -49,6 +49,7 @@ pub data RuleRow {
   first: Day,
   season: SeasonChoice,
   work_days: WorkDays?,
+  gap: GapChoice,
 }
 
 pub data DoneRow { site: Site, task: Task, spelling: Spelling, day: Day }
@@ -107,11 +108,12 @@ pub fn RuleRow.rule(self) -> Rule {
     first: on(@first),
     season: @working_season(),
     work_days: @work_days else every_day,
+    min_gap: @gap.days(@interval()),
   }
 }
 
-pub fn Estate.modeled(self, row: RuleRow) -> Schedule {
-  closures = @closures.map(span => {
+pub fn Estate.modeled_closures(self) -> List<Closure> {
+  @closures.map(span => {
     Closure {
       site: name_of(span.site.name),
       bars: span.bars,
@@ -119,8 +121,10 @@ pub fn Estate.modeled(self, row: RuleRow) -> Schedule {
       last: on(span.last()),
     }
   })
+}
 
-  model(row.rule(), @last_done(row), closures, @today(), @through(), @holidays())
+pub fn Estate.modeled(self, row: RuleRow) -> Schedule {
+  model(row.rule(), @last_done(row), @modeled_closures(), @today(), @through(), @holidays())
 }
 
 pub fn RuleRow.printed_cells(self) -> List<Text> {
@@ -161,11 +165,12 @@ fn name_cells(site: Site, task: Task, spelling: Spelling) -> Text {
 }
 
 pub fn Estate.rules_file(self) -> Text {
-  var text = "site,task,work,repeat,interval,first,season,work_days\n"
+  var text = "site,task,work,repeat,interval,first,season,work_days,min_gap\n"
   for row in @rules() {
     text += "{name_cells(row.site, row.task, row.spelling)},{row.work.name},{row.repeat.name},"
     text += "{row.count} {row.unit.name}s,{on(row.first)},{row.season.cell},"
-    text += "{row.work_days.map(days => "{days}") else ""}\n"
+    text += "{row.work_days.map(days => "{days}") else ""},"
+    text += if row.gap is :blank { "\n" } else { "{row.gap.days(row.interval())}\n" }
   }
 
   text

@@ -2,7 +2,7 @@
 import server/scenarios { CommandResult, run_command, start_command, write_file }
 import ./estate { Estate, RuleRow, Site, SiteRow, SiteRows, Spelling, sites_file }
 import ./recurrence/examples { date }
-import ./recurrence/model { advance, is_in_season, on, out_of_season_from }
+import ./recurrence/model { advance, is_in_season, on, out_of_season_from, settles }
 
 const demo_rules: [u8] = embed "../demo/rules.csv"
 const demo_done: [u8] = embed "../demo/done.csv"
@@ -379,6 +379,142 @@ test "a min_gap that is too long is refused with its file, line and column" with
   })
 }
 
+test "a fixed job that was done early isn't asked for again within its gap" with scenarios {
+  rules = """
+    site,task,work,repeat,interval,first,season,min_gap
+    Meadow,Paths,mowing,fixed,2 weeks,2027-04-05,03-01..10-31,5
+    Meadow,Banks,mowing,fixed,2 weeks,2027-04-05,03-01..10-31,3
+    Pond,Reeds,mowing,fixed,2 weeks,2027-04-05,03-01..10-31,5
+    """
+
+  done = """
+    site,task,date
+    Meadow,Paths,2027-04-02
+    Meadow,Banks,2027-04-02
+    Pond,Reeds,2027-04-02
+    """
+
+  stdout = """
+    Thu 2027-04-08  Meadow  Banks  mowing  replaces 2027-04-05
+    Mon 2027-04-12  Pond    Reeds  mowing  replaces 2027-04-05
+    Mon 2027-04-19  Meadow  Paths  mowing
+    Mon 2027-04-19  Meadow  Banks  mowing
+    Mon 2027-04-19  Pond    Reeds  mowing
+
+    """
+
+  with_demo(() => {
+    write_file("rules", rules)
+    write_file("done", done)
+    write_file("closures", "site,bars,first,last\nPond,mowing,2027-04-03,2027-04-11\n")
+    expect run_command("rules done closures --today 2027-04-08 --through 2027-04-19")
+      == CommandResult { stdout }
+  })
+}
+
+test "a catch-up that is too close to the next visit joins it" with scenarios {
+  rules = """
+    site,task,work,repeat,interval,first,season,work_days,min_gap
+    Meadow,Paths,mowing,fixed,2 weeks,2027-04-05,03-01..10-31,Mon..Fri,5
+    Meadow,Banks,mowing,fixed,2 weeks,2027-04-05,03-01..10-31,Mon..Fri,4
+    Meadow,Verges,mowing,after_done,2 weeks,2027-04-05,03-01..10-31,Mon..Fri,14
+    """
+
+  stdout = """
+    Thu 2027-04-29  Meadow  Banks   mowing  replaces 2027-04-05, 2027-04-19
+    Thu 2027-04-29  Meadow  Verges  mowing  replaces 2027-04-05
+    Mon 2027-05-03  Meadow  Paths   mowing  regular visit, also replaces 2027-04-05, 2027-04-19
+    Mon 2027-05-03  Meadow  Banks   mowing
+    Thu 2027-05-13  Meadow  Verges  mowing
+    Mon 2027-05-17  Meadow  Paths   mowing
+    Mon 2027-05-17  Meadow  Banks   mowing
+
+    """
+
+  with_demo(() => {
+    write_file("rules", rules)
+    write_file("done", "site,task,date\n")
+    write_file("closures", "site,bars,first,last\nMeadow,mowing,2027-04-01,2027-04-28\n")
+    expect run_command("rules done closures --today 2027-04-01 --through 2027-05-17")
+      == CommandResult { stdout }
+  })
+}
+
+test "a catch-up waits for a visit after --through, unless that is held up too" with scenarios {
+  rules = """
+    site,task,work,repeat,interval,first,season,min_gap
+    Meadow,Paths,mowing,fixed,2 weeks,2027-04-05,03-01..10-31,5
+    Pond,Banks,mowing,fixed,2 weeks,2027-04-05,03-01..10-31,5
+    """
+
+  closures = """
+    site,bars,first,last
+    Meadow,mowing,2027-04-01,2027-04-28
+    Pond,mowing,2027-04-01,2027-04-28
+    Pond,all,2027-05-01,2027-06-30
+    """
+
+  stdout = """
+    Thu 2027-04-29  Pond  Banks  mowing  replaces 2027-04-05, 2027-04-19
+
+    Still waiting for an open day in season:
+    Meadow  Paths  mowing  due 2027-04-05, 2027-04-19
+
+    """
+
+  with_demo(() => {
+    write_file("rules", rules)
+    write_file("done", "site,task,date\n")
+    write_file("closures", closures)
+    expect run_command("rules done closures --today 2027-04-01 --through 2027-04-30")
+      == CommandResult { stdout }
+  })
+}
+
+test "a visit that took in another may join its own next" with scenarios {
+  rules = """
+    site,task,work,repeat,interval,first,season,work_days,min_gap
+    Meadow,Paths,mowing,fixed,1 week,2027-04-05,03-01..10-31,Mon..Fri,7
+    """
+
+  stdout = """
+    Mon 2027-04-19  Meadow  Paths  mowing  regular visit, also replaces 2027-04-05, 2027-04-12
+    Mon 2027-04-26  Meadow  Paths  mowing
+
+    """
+
+  with_demo(() => {
+    write_file("rules", rules)
+    write_file("done", "site,task,date\n")
+    write_file("closures", "site,bars,first,last\nMeadow,mowing,2027-04-01,2027-04-07\n")
+    write_file("off", "first,last\n2027-04-12,2027-04-12\n")
+    expect run_command("rules done closures --days-off off --today 2027-04-01 --through 2027-04-26")
+      == CommandResult { stdout }
+  })
+}
+
+test "last season's work goes ahead if the next visit is put off just long enough" with scenarios {
+  rules = """
+    site,task,work,repeat,interval,first,season,work_days,min_gap
+    Meadow,Paths,mowing,fixed,2 weeks,2027-10-16,03-01..10-31,Mon..Fri,5
+    """
+
+  stdout = """
+    Mon 2027-10-18  Meadow  Paths  mowing  replaces 2027-10-16
+    Wed 2028-03-01  Meadow  Paths  mowing  replaces 2027-10-30
+    Mon 2028-03-06  Meadow  Paths  mowing  replaces 2028-03-04
+
+    """
+
+  with_demo(() => {
+    write_file("rules", rules)
+    write_file("done", "site,task,date\n")
+    write_file("closures", "site,bars,first,last\n")
+    expect run_command("rules done closures --today 2027-10-01 --through 2028-03-07")
+      == CommandResult { stdout }
+  })
+}
+
 test "dates that are out of order are refused" with scenarios {
   with_demo(() => {
     expect run_command("{march} --from 2027-03-21")
@@ -478,11 +614,13 @@ fn dates_in(note: Str) -> List<Date> {
 // Lists what falls due, given only the rule, the work that was done and the days of the visits.
 fn dates_due(estate: Estate, rule: RuleRow, visit_days: [Date]) -> List<Date> {
   done = estate.last_done(rule)
+  (modeled, closures, holidays) = (rule.rule(), estate.modeled_closures(), estate.holidays())
   dates = match rule.repeat {
     :fixed => List
       .filled_by(200, times => advance(on(rule.first), rule.interval(), times))
       .filter(due => {
-        is_in_season(rule.working_season(), due) and not (done is some(day) and due <= day)
+        is_settled = done is some(day) and settles(modeled, closures, holidays, day, due)
+        is_in_season(rule.working_season(), due) and not is_settled
       })
     :after_done => [done.map(day => advance(day, rule.interval(), 1)) else on(rule.first)]
       + visit_days.map(day => advance(day, rule.interval(), 1))

@@ -5,7 +5,9 @@ import csv
 import time { Date }
 import ./closure { Closure }
 import ./days_off { DaysOff, no_days_off }
-import ./guarantees { are_distinct, can_work, fixed_dates_never_shift, keeps_promises }
+import ./guarantees {
+  are_distinct, can_work, comes_too_soon, fixed_dates_never_shift, keeps_promises,
+}
 import ./name { Name }
 import ./rule { Rule }
 import ./schedule { Schedule, Visit, plan }

@@ -15,7 +15,8 @@ pub proof fn no_entry_is_in_a_closure(records: Records, today: Date, through: Da
   }
 }
 
-// A fixed rule's date is in one of its entries, or is waiting, unless the job was done since.
+// A fixed rule's date is in one of its entries, or is waiting, unless the job was done since, or so
+// shortly before that it counts.
 pub proof fn no_fixed_date_is_lost(
   records: Records,
   today: Date,
@@ -31,7 +32,9 @@ pub proof fn no_fixed_date_is_lost(
   require rule.interval.lands_on(rule.first, day) and rule.season.has(day) and day <= through
   require every done in records.completions {
     if done.site.key == rule.site.key and done.task.key == rule.task.key {
-      done.date < day or done.date > today
+      done.date > today
+        or (done.date < day
+          and not comes_too_soon(rule, records.closures, records.days_off, done.date, day))
     }
   }
 

@@ -15,13 +15,56 @@ pub spec fn keeps_promises(
   through: Date,
 ) -> Bool {
   visits = schedule.visits
+  done = done_after(visits, visits.size, last_done)
   are_allowed(visits, rule, closures, days_off, today)
     and (every visit in visits { visit.date <= through })
     and are_prompt(visits, rule, closures, days_off, today)
     and must_wait(schedule.waiting, rule, closures, days_off, today, through)
     and are_distinct(visits)
-    and take_all_due(visits, rule, last_done)
-    and is_all_due(schedule.waiting, rule, done_after(visits, visits.size, last_done), through)
+    and take_all_due(visits, rule, last_done, closures, days_off)
+    and is_all_due(schedule.waiting, rule, last_done, closures, days_off, done, through)
+}
+
+pub spec fn is_allowed(rule: Rule, closures: [Closure], days_off: DaysOff, day: Date) -> Bool {
+  rule.season.has(day)
+    and rule.work_days.has(day)
+    and not days_off.has(day)
+    and every closure in closures { not closure.forbids(rule, day) }
+}
+
+// The first allowed day from `due` on is fewer than `min_gap` days after `done`.
+pub spec fn comes_too_soon(
+  rule: Rule,
+  closures: [Closure],
+  days_off: DaysOff,
+  done: Date,
+  due: Date,
+) -> Bool {
+  any day: Date {
+    due <= day
+      and time.days_between(done, day) < rule.min_gap
+      and is_allowed(rule, closures, days_off, day)
+  }
+}
+
+// The latest completion also settles `due`, which is a later date.
+pub spec fn is_done_early(
+  rule: Rule,
+  closures: [Closure],
+  days_off: DaysOff,
+  last_done: Date?,
+  due: Date,
+) -> Bool {
+  rule.repeat is :fixed
+    and last_done is some(done)
+    and comes_too_soon(rule, closures, days_off, done, due)
+}
+
+// `day` is fewer than `min_gap` days before the visit that a later date of a fixed rule would get.
+pub spec fn is_too_close(rule: Rule, closures: [Closure], days_off: DaysOff, day: Date) -> Bool {
+  rule.repeat is :fixed and any due: Date {
+    rule.is_due(due, day) and comes_too_soon(rule, closures, days_off, day, due)
+  }
 }
 
 pub spec fn can_work(
@@ -32,10 +75,8 @@ pub spec fn can_work(
   day: Date,
 ) -> Bool {
   day >= today
-    and rule.season.has(day)
-    and rule.work_days.has(day)
-    and not days_off.has(day)
-    and every closure in closures { not closure.forbids(rule, day) }
+    and is_allowed(rule, closures, days_off, day)
+    and not is_too_close(rule, closures, days_off, day)
 }
 
 // Each visit is on a day when the work is allowed.
@@ -94,17 +135,39 @@ pub spec fn done_after(visits: [Visit], count: Int, last_done: Date?) -> Date? {
   if 1 <= count <= visits.size { visits[count - 1].date } else { last_done }
 }
 
-// `dates` has each date up to `end` that has fallen due since `done`, once and in order.
-spec fn is_all_due(dates: [Date], rule: Rule, done: Date?, end: Date) -> Bool {
+// `dates` has each date up to `end` that has fallen due since `done`, once and in order, except
+// for any that was done early.
+spec fn is_all_due(
+  dates: [Date],
+  rule: Rule,
+  last_done: Date?,
+  closures: [Closure],
+  days_off: DaysOff,
+  done: Date?,
+  end: Date,
+) -> Bool {
   (every i in 0..dates.size {
     every j in 0..i { dates[j] < dates[i] }
-  }) and every day: Date { dates.has(day) == (day <= end and rule.is_due(day, done)) }
+  })
+    and every day: Date {
+      dates.has(day)
+        == (day <= end
+          and rule.is_due(day, done)
+          and not is_done_early(rule, closures, days_off, last_done, day))
+    }
 }
 
 // Each visit takes in exactly what has fallen due since the one before.
-pub spec fn take_all_due(visits: [Visit], rule: Rule, last_done: Date?) -> Bool {
+pub spec fn take_all_due(
+  visits: [Visit],
+  rule: Rule,
+  last_done: Date?,
+  closures: [Closure],
+  days_off: DaysOff,
+) -> Bool {
   every i in 0..visits.size {
-    is_all_due(visits[i].due_dates, rule, done_after(visits, i, last_done), visits[i].date)
+    done = done_after(visits, i, last_done)
+    is_all_due(visits[i].due_dates, rule, last_done, closures, days_off, done, visits[i].date)
   }
 }
 
@@ -125,11 +188,12 @@ pub proof fn fixed_dates_never_shift(
 
   spec visits = schedule.visits
   spec is_on_beat = rule.interval.lands_on(rule.first, day) and rule.season.has(day)
-  spec is_settled = last_done is some(done) and day <= done
+  spec is_settled =
+    last_done is some(done) and (day <= done or comes_too_soon(rule, closures, days_off, done, day))
   spec is_due = is_on_beat and not is_settled and day <= through
 
   claim is_due == (schedule.waiting.has(day) or any visit in visits { visit.due_dates.has(day) })
-  claim if is_due and can_work(rule, closures, days_off, today, day) {
+  claim if is_due and day >= today and is_allowed(rule, closures, days_off, day) {
     any visit in visits { visit.date == day and visit.due_dates.has(day) }
   }
 
@@ -214,7 +278,7 @@ pub proof fn only_missed_dates_are_replaced(
   spec visit = schedule.visits[at]
 
   claim every day in visit.replaces() {
-    day < visit.date and not can_work(rule, closures, days_off, today, day)
+    day < visit.date and (day < today or not is_allowed(rule, closures, days_off, day))
   }
 
   claim every i in 0..visit.replaces().size {

@@ -19,6 +19,24 @@ type Length = Int where 0 <= it <= 90
 type ShortLength = Int where 0 <= it <= 16
 type SmallCount = Int where 1 <= it <= 10
 
+// A gap is counted from one end or the other of what its interval allows.
+pub type GapChoice = blank | short(Length) | long(Length)
+
+pub fn GapChoice.days(self, interval: Interval) -> Int {
+  longest = interval.count * match interval.unit {
+    :day => 1
+    :week => 7
+    :month => 28
+    :year => 365
+  }
+
+  match self {
+    :blank => 1
+    :short(days) => 1 + days % longest
+    :long(days) => longest - days % longest
+  }
+}
+
 data RuleSketch {
   work: Work,
   repeat: Repeat,
@@ -26,6 +44,7 @@ data RuleSketch {
   unit: Unit,
   season: Season?,
   work_days: WorkDays? = none,
+  gap: GapChoice = :blank,
 }
 
 data ClosureSketch { is_elsewhere: Bool, bars: Barred, first: Offset, length: Length }
@@ -89,6 +108,29 @@ fn deferred(
   day
 }
 
+// Whether doing a fixed job on `done` settles its date `due`.
+pub fn settles(
+  rule: Rule,
+  closures: [Closure],
+  holidays: [Holiday],
+  done: Date,
+  due: Date,
+) -> Bool {
+  far_enough = plus(done, rule.min_gap)
+  due <= done or deferred(rule, closures, holidays, due, due, far_enough) < far_enough
+}
+
+// Takes the visits in order, and hands the dates of each that is too close to the next on to it.
+fn join_close_visits(edit moves: List<(Date, Date)>, min_gap: Int) {
+  days = Set.of(moves.map(move => move.1)).keys().sorted()
+  for at in 1..days.size {
+    if time.days_between(days[at - 1], days[at]) >= min_gap { continue }
+    for edit move in moves {
+      if move.1 == days[at - 1] { move.1 = days[at] }
+    }
+  }
+}
+
 pub fn model(
   rule: Rule,
   done: Date?,
@@ -101,15 +143,18 @@ pub fn model(
   match rule.repeat {
     :fixed => {
       var times = 0, due = rule.first
-      while due <= through {
-        is_settled = done is some(day) and due <= day
+      horizon = plus(through, 2 * rule.min_gap)  // A later visit may take in earlier ones.
+      while due <= horizon {
+        is_settled = done is some(day) and settles(rule, closures, holidays, day, due)
         if is_in_season(rule.season, due) and not is_settled {
-          moves.push((due, deferred(rule, closures, holidays, due, today, through)))
+          moves.push((due, deferred(rule, closures, holidays, due, today, horizon)))
         }
 
         times += 1
         due = advance(rule.first, rule.interval, times)
       }
+
+      join_close_visits(edit moves, rule.min_gap)
     }
     :after_done => {
       var due = done.map(day => advance(day, rule.interval, 1)) else rule.first
@@ -128,7 +173,7 @@ pub fn model(
     }
   }
 
-  waiting = moves.filter(move => move.1 > through).map(move => move.0)
+  waiting = moves.filter(move => move.0 <= through < move.1).map(move => move.0)
   Schedule { visits, waiting }
 }
 
@@ -148,15 +193,17 @@ pub fn out_of_season_from(rule: Rule, today: Date) -> Date? {
 }
 
 fn rule_from(sketch: RuleSketch, first: Date) -> Rule {
+  interval = Interval { count: sketch.count, unit: sketch.unit }
   Rule {
     site: name_of("Meadow"),
     task: name_of("Paths"),
     work: sketch.work,
     repeat: sketch.repeat,
-    interval: Interval { count: sketch.count, unit: sketch.unit },
+    interval,
     first,
     season: sketch.season else all_year,
     work_days: sketch.work_days else every_day,
+    min_gap: sketch.gap.days(interval),
   }
 }
 
@@ -223,6 +270,7 @@ test "every way of closing days in a short stretch matches the model" {
     count: each(1, 2, 3),
     unit: :day,
     season: Season.read(each("01-01..12-31", "12-30..01-04", "01-02..12-30")),
+    gap: :short(each(0..3)),
   }
 
   rule = rule_from(sketch, on(0))
@@ -234,6 +282,7 @@ test "every way of closing days in a short stretch matches the model" {
     }
 
     expect plan(rule, none, closures, on(0), on(9)) == model(rule, none, closures, on(0), on(9))
+    expect plan(rule, on(1), closures, on(4), on(5)) == model(rule, on(1), closures, on(4), on(5))
   }
 }
 
@@ -247,7 +296,8 @@ test "the warning about a rule's season matches the model" (
   first: LongOffset,
   today: LongOffset,
 ) {
-  rule = Rule { ..rule_from(sketch, on(first)), interval: Interval { count, unit: sketch.unit } }
+  interval = Interval { count, unit: sketch.unit }
+  rule = Rule { ..rule_from(sketch, on(first)), interval, min_gap: sketch.gap.days(interval) }
   found = warnings.find(Records { rules: [rule] }, on(today))
   expect found == match out_of_season_from(rule, on(today)) {
     some(from) => [warnings.Warning.no_date_in_season(rule, from)]

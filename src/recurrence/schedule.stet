@@ -3,7 +3,8 @@ import time { Date }
 import ./closure { Closure }
 import ./days_off { DaysOff, no_days_off }
 import ./guarantees {
-  are_allowed, are_distinct, are_prompt, can_work, done_after, keeps_promises, take_all_due,
+  are_allowed, are_distinct, are_prompt, can_work, comes_too_soon, done_after, is_allowed,
+  is_done_early, is_too_close, keeps_promises, take_all_due,
 }
 import ./rule { Rule }
 
@@ -29,7 +30,8 @@ pub fn Visit.replaces(self) -> List<Date> {
 
 // Plans a task from `today` up to and including `through`, supposing that each visit is made on
 // its day. Work that is overdue, or due on a day that isn't allowed, piles up until a day when it
-// can be done, and one visit then clears it all.
+// can be done, and one visit then clears it all. If that visit would be too close to the next, the
+// work waits for the next.
 pub fn plan(
   rule: Rule,
   last_done: Date?,
@@ -40,7 +42,7 @@ pub fn plan(
 ) -> Schedule {
   claim keeps_promises(result, rule, last_done, closures, days_off, today, through)
 
-  var visits = List<Visit>(), waiting = List<Date>(), done = last_done
+  var visits = List<Visit>(), waiting = List<Date>(), done = last_done, earliest = today
   start = last_done else rule.first
   for at, day in start.through(through) {
     invariant done == done_after(visits, visits.size, last_done)
@@ -51,13 +53,16 @@ pub fn plan(
     invariant are_allowed(visits, rule, closures, days_off, today)
     invariant are_prompt(visits, rule, closures, days_off, today)
     invariant are_distinct(visits)
-    invariant take_all_due(visits, rule, last_done)
+    invariant take_all_due(visits, rule, last_done, closures, days_off)
     invariant every i in 0..waiting.size {
       every j in 0..i { waiting[j] < waiting[i] }
     }
 
     invariant every other: Date {
-      waiting.has(other) == (time.days_between(start, other) < at and rule.is_due(other, done))
+      waiting.has(other)
+        == (time.days_between(start, other) < at
+          and rule.is_due(other, done)
+          and not is_done_early(rule, closures, days_off, last_done, other))
     }
 
     invariant every due in waiting {
@@ -68,22 +73,72 @@ pub fn plan(
       }
     }
 
-    if rule.is_due(day, done) { waiting.push(day) }
-    if not waiting.is_empty() and is_workable(rule, closures, days_off, today, day) {
-      visits.push(Visit { date: day, due_dates: replace(edit waiting, []) })
-      done = day
+    if rule.is_due(day, done) and not was_done_early(rule, closures, days_off, last_done, day) {
+      waiting.push(day)
+    }
+
+    if not waiting.is_empty() and day >= earliest and allows_work(rule, closures, days_off, day) {
+      if date_to_join(rule, closures, days_off, day) is some(due) {
+        earliest = due
+      } else {
+        visits.push(Visit { date: day, due_dates: replace(edit waiting, []) })
+        done = day
+      }
     }
   }
 
   Schedule { visits, waiting }
 }
 
-fn is_workable(rule: Rule, closures: [Closure], days_off: DaysOff, today: Date, day: Date) -> Bool {
-  claim result == can_work(rule, closures, days_off, today, day)
+// Whether the job was last done so shortly before `due` that it counts for that date too.
+fn was_done_early(
+  rule: Rule,
+  closures: [Closure],
+  days_off: DaysOff,
+  last_done: Date?,
+  due: Date,
+) -> Bool {
+  claim result == is_done_early(rule, closures, days_off, last_done, due)
 
-  day >= today
-    and rule.season.has(day)
+  rule.repeat is :fixed
+    and last_done is some(done)
+    and falls_in_gap(rule, closures, days_off, done, due)
+}
+
+// Returns a fixed rule's next due date, if a visit on `day` would be too close to that date's.
+fn date_to_join(rule: Rule, closures: [Closure], days_off: DaysOff, day: Date) -> Date? {
+  claim (result is not none) == is_too_close(rule, closures, days_off, day)
+  claim if result is some(next) {
+    every later: Date {
+      if day <= later < next { is_too_close(rule, closures, days_off, later) }
+    }
+  }
+
+  if rule.repeat is :after_done { return none }
+
+  // A gap is no longer than the interval, so the dates after this one are all far enough away.
+  due = try rule.interval.next_landing(rule.first, try day.plus_days(1))
+  if rule.season.has(due) and falls_in_gap(rule, closures, days_off, day, due) { due } else { none }
+}
+
+// Whether the first allowed day from `due` on is fewer than `min_gap` days after `done`.
+fn falls_in_gap(rule: Rule, closures: [Closure], days_off: DaysOff, done: Date, due: Date) -> Bool {
+  claim result == comes_too_soon(rule, closures, days_off, done, due)
+
+  var day = due
+  while time.days_between(done, day) < rule.min_gap {
+    if allows_work(rule, closures, days_off, day) { return true }
+    day = day.plus_days(1) else break
+  }
+
+  false
+}
+
+fn allows_work(rule: Rule, closures: [Closure], days_off: DaysOff, day: Date) -> Bool {
+  claim result == is_allowed(rule, closures, days_off, day)
+
+  rule.season.has(day)
+    and not closures.any(closure => closure.forbids(rule, day))
     and rule.work_days.has(day)
     and not days_off.has(day)
-    and not closures.any(closure => closure.forbids(rule, day))
 }

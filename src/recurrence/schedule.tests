@@ -130,3 +130,41 @@ test "work that is due on the season's last weekend waits for the next season" {
   expect planned(rule, [], "2028-02-29") == "waiting[10-30]"
   expect planned(rule, [], "2028-03-01") == "2028-03-01[10-30]"
 }
+
+fn spaced(min_gap: Int) -> Rule { Rule { ..fortnightly(), min_gap } }
+
+test "a completion settles the coming date only if that is within the gap" {
+  done = date("2027-03-11")
+  expect planned(spaced(5), [], "2027-03-29", "2027-03-11", done) == "03-29"
+  expect planned(spaced(4), [], "2027-03-29", "2027-03-11", done) == "03-15 03-29"
+}
+
+test "a completion before the season can settle the rule's first date" {
+  expect planned(spaced(2), [], "2027-03-15", "2027-03-10", date("2027-02-28")) == "03-15"
+}
+
+test "the gap after a completion runs to the first allowed day, even past the calendar's end" {
+  done = date("2027-03-14")
+  closures = [closed("2027-03-10", "2027-03-17")]
+  expect planned(spaced(5), closures, "2027-03-15", "2027-03-14", done) == ""
+  expect planned(spaced(4), closures, "2027-03-15", "2027-03-14", done) == "waiting[03-15]"
+}
+
+test "a catch-up doesn't wait for a date that is out of season" {
+  rule = Rule { ..mowing(:fixed, "1 week", "2027-03-01", "03-09..03-07"), min_gap: 7 }
+  expect planned(rule, [closed("2027-03-01", "2027-03-05")], "2027-03-15") == "03-06[03-01] 03-15"
+}
+
+test "no catch-up is planned that would cancel the next visit once it was done" {
+  rule = Rule { ..mowing(:fixed, "1 week", "2027-03-01"), min_gap: 3 }
+  expect planned(rule, [closed("2027-03-01", "2027-03-05")], "2027-03-15")
+    == "03-08[03-01 03-08] 03-15"
+}
+
+test "a gap may run past the end of time" {
+  rule = Rule { ..mowing(:fixed, "1 week", "9999-12-23"), min_gap: 7 }
+  closures = [closed("9999-12-30", "9999-12-31")]
+  expect planned(rule, closures, "9999-12-31", "9999-12-29")
+    == "9999-12-29[9999-12-23] waiting[9999-12-30]"
+  expect planned(rule, [], "9999-12-31", "9999-12-31") == "9999-12-31[9999-12-23 9999-12-30]"
+}
