@@ -1,8 +1,8 @@
 // These tests run the real main on a simulated machine.
 import server/scenarios { CommandResult, run_command, start_command, write_file }
-import ./estate { Estate, RuleRow, Site, SiteRow, SiteRows, Spelling, sites_file }
+import ./estate { Day, Estate, RuleRow, Site, SiteRow, SiteRows, Spelling, sites_file }
 import ./recurrence/examples { date }
-import ./recurrence/model { advance, is_in_season, on, out_of_season_from, settles }
+import ./recurrence/model { advance, is_in_season, on, out_of_season_from, settles, weekday }
 
 const demo_rules: [u8] = embed "../demo/rules.csv"
 const demo_done: [u8] = embed "../demo/done.csv"
@@ -655,6 +655,57 @@ test "each due date is printed once, and --from hides only the visits before it"
         == dates_due(estate, rule, lines.filter_map(line => line.date))
       expect lines_of(rule, shortened)
         == lines.filter(line => not (line.date is some(day) and day < estate.from()))
+    }
+  })
+}
+
+test "printed visits keep to working days, and keep their gap" (estate: Estate) with scenarios {
+  scenarios.run(main, autostart: false, () => {
+    stdout = run_on(estate, none).stdout
+    for rule in estate.rules() {
+      var previous = estate.last_done(rule)
+      for day in lines_of(rule, stdout).filter_map(line => line.date) {
+        expect not estate.holidays().any(holiday => holiday.first <= day <= holiday.last)
+        if rule.work_days is some(days) { expect days.is_worked[weekday(day)] }
+        if previous is some(done) {
+          expect time.days_between(done, day) >= rule.gap.days(rule.interval())
+        }
+
+        previous = day
+      }
+    }
+  })
+}
+
+test "a later --through changes no visit that was shown" (estate: Estate, other_days: Day)
+    with scenarios {
+  short = Estate { ..estate, shown_days: min(estate.shown_days, other_days) }
+  long = Estate { ..estate, shown_days: max(estate.shown_days, other_days) }
+  scenarios.run(main, autostart: false, () => {
+    (shown, extended) = (run_on(short, none).stdout, run_on(long, none).stdout)
+    for rule in estate.rules() {
+      expect lines_of(rule, shown).filter(line => line.date is not none)
+        == lines_of(rule, extended)
+          .filter(line => line.date is some(day) and day <= short.through())
+    }
+  })
+}
+
+test "recording a visit on its day leaves the task's later lines as they were" (
+  estate: Estate,
+  choice: u8,
+) with scenarios {
+  scenarios.run(main, autostart: false, () => {
+    before = run_on(estate, none).stdout
+    for rule in estate.rules() {
+      lines = lines_of(rule, before)
+      days = lines.filter_map(line => line.date)
+      if days.is_empty() { continue }
+      at = Int(choice) % days.size
+      arguments = set_up(estate, none).replace("--today {estate.today()}", "--today {days[at]}")
+      write_file("done", "{estate.done_file()}\"{rule.site.usual}\",{rule.task.usual},{days[at]}")
+      after = run_command(arguments)
+      expect after.exit_code == 0 and lines_of(rule, after.stdout) == lines[at + 1..]
     }
   })
 }

@@ -40,6 +40,24 @@ for file in rules.csv closures.csv; do
   sed "1d; s/S\(.*\)/seasonal: $file: s\1 isn't in the list of sites/" sites.csv
 done | cmp - err
 
+# Now the crew works Tuesday to Friday, with a gap of 10 days. Of 120,001 holidays, the first of each
+# month holds up no visit. The last puts off the catch-up until it has to join the next visit.
+sed '1s/$/,work_days,min_gap/; 2,$s/$/,Tue..Fri,10/' rules.csv > crew.csv
+awk 'BEGIN {
+  print "first,last"
+  for (month = 1; month <= 12; month++)
+    for (year = 0; year <= 9999; year++)
+      printf "%04d-%02d-01,%04d-%02d-01\n", year, month, year, month
+  print "2027-08-02,2027-08-09"
+}' > off.csv
+"$PROGRAM" crew.csv done.csv closures.csv --days-off off.csv --today 2027-01-01 \
+  --through 2027-12-31 > out
+
+awk '{ count[$2]++ } END { for (day in count) print day, count[day] }' out | sort > counts
+for day in 03-02 03-16 03-30 08-17 08-31 09-14 09-28 10-12 10-26; do
+  echo "2027-$day 50000"
+done | diff - counts
+
 # A daily task is closed on all but the last day that a date can name, so one visit replaces the
 # other 3,652,424 days.
 { head -n 1 rules.csv; echo "s,t,mowing,fixed,1 day,0000-01-01,all year"; } > daily.csv
@@ -49,6 +67,12 @@ head -n 1 done.csv > nothing-done.csv
 [ "$(wc -l < out)" -eq 1 ]
 [ "$(head -c 14 out)" = "Fri 9999-12-31" ]
 [ "$(tr -cd , < out | wc -c)" -eq 3652424 ]
+
+# With a gap of 5,000 years, a catch-up joins a visit that a closure puts off for 2,000 years.
+{ head -n 1 crew.csv; echo "s,t,mowing,fixed,5000 years,0000-01-01,all year,,1825000"; } > wide.csv
+{ head -n 1 closures.csv; echo "s,all,5000-01-01,6999-12-31"; } > ages.csv
+"$PROGRAM" wide.csv nothing-done.csv ages.csv --today 2500-01-01 --through 9999-12-31 > out
+[ "$(cat out)" = "Wed 7000-01-01  s  t  mowing  replaces 0000-01-01, 5000-01-01" ]
 
 # 50,000 rules are next due thousands of years from now, and out of season. Each gets its warning.
 {
