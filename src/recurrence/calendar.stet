@@ -6,7 +6,8 @@ import time { Date }
 import ./closure { Closure }
 import ./days_off { DaysOff, no_days_off }
 import ./guarantees {
-  are_distinct, can_work, comes_too_soon, fixed_dates_never_shift, keeps_promises,
+  are_distinct, can_work, comes_too_soon, fixed_dates_never_shift, is_allowed, is_done_early,
+  is_too_close, keeps_promises,
 }
 import ./name { Name }
 import ./rule { Rule }
@@ -77,6 +78,19 @@ pub fn Records.calendar(self, today: Date, through: Date) -> Calendar fails Dupl
     done = last_done.get(task_key(rule.site, rule.task))
     closures = closures_at(closures_by_site, rule.site)
     schedule = plan(rule, done, closures, today, through, @days_off)
+    prove every day: Date {
+      is_allowed(rule, closures, @days_off, day) == is_allowed(rule, @closures, @days_off, day)
+    }
+
+    prove every day: Date {
+      is_too_close(rule, closures, @days_off, day) == is_too_close(rule, @closures, @days_off, day)
+    }
+
+    prove every day: Date {
+      is_done_early(rule, closures, @days_off, done, day)
+        == is_done_early(rule, @closures, @days_off, done, day)
+    }
+
     prove every day: Date {
       can_work(rule, closures, @days_off, today, day)
         == can_work(rule, @closures, @days_off, today, day)

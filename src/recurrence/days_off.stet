@@ -20,7 +20,14 @@ pub fn DaysOff.of(holidays: [Holiday]) -> DaysOff {
 
   sorted = holidays.sorted_by(holiday => holiday.first)
   var kept = List<Holiday>()
-  for holiday in sorted {
+  for at, holiday in sorted {
+    invariant are_in_order(kept)
+    invariant every other in kept {
+      every i in at..sorted.size { other.first <= sorted[i].first }
+    }
+
+    invariant every day: Date { is_in_any(kept, day) == is_in_any(sorted[..at], day) }
+
     if kept.last() is some(previous) and holiday.last <= previous.last { continue }
     kept.push(holiday)
   }

@@ -2,6 +2,7 @@
 import time { Date }
 import ./closure { Closure }
 import ./days_off { DaysOff }
+import ./interval { landings_are_far_enough }
 import ./rule { Rule }
 import ./schedule { Schedule, Visit }
 
@@ -55,6 +56,7 @@ pub spec fn is_done_early(
   last_done: Date?,
   due: Date,
 ) -> Bool {
+  opaque
   rule.repeat is :fixed
     and last_done is some(done)
     and comes_too_soon(rule, closures, days_off, done, due)
@@ -62,6 +64,7 @@ pub spec fn is_done_early(
 
 // `day` is fewer than `min_gap` days before the visit that a later date of a fixed rule would get.
 pub spec fn is_too_close(rule: Rule, closures: [Closure], days_off: DaysOff, day: Date) -> Bool {
+  opaque
   rule.repeat is :fixed and any due: Date {
     rule.is_due(due, day) and comes_too_soon(rule, closures, days_off, day, due)
   }
@@ -137,7 +140,7 @@ pub spec fn done_after(visits: [Visit], count: Int, last_done: Date?) -> Date? {
 
 // `dates` has each date up to `end` that has fallen due since `done`, once and in order, except
 // for any that was done early.
-spec fn is_all_due(
+pub spec fn is_all_due(
   dates: [Date],
   rule: Rule,
   last_done: Date?,
@@ -171,6 +174,28 @@ pub spec fn take_all_due(
   }
 }
 
+// A gap is no longer than the interval, so a regular visit is never too close to the next.
+proof fn regular_days_are_not_too_close(
+  rule: Rule,
+  closures: [Closure],
+  days_off: DaysOff,
+  day: Date,
+) {
+  claim if rule.interval.lands_on(rule.first, day) {
+    not is_too_close(rule, closures, days_off, day)
+  }
+
+  prove every due: Date {
+    if day < due
+        and rule.interval.lands_on(rule.first, day)
+        and rule.interval.lands_on(rule.first, due) {
+      time.days_between(day, due) >= rule.min_gap
+    }
+  } by {
+    landings_are_far_enough(rule.interval, rule.first, day, due)
+  }
+}
+
 // A fixed rule's dates don't depend on the closures: the schedule lists a date if and only if the
 // rule alone makes it due. If that day is open, it has its own visit, whatever was deferred before.
 pub proof fn fixed_dates_never_shift(
@@ -197,6 +222,7 @@ pub proof fn fixed_dates_never_shift(
     any visit in visits { visit.date == day and visit.due_dates.has(day) }
   }
 
+  regular_days_are_not_too_close(rule, closures, days_off, day)
   prove every i in 0..visits.size { visits[i].due_dates.has(visits[i].due_dates[0]) }
   prove if last_done is some(done) {
     every i in 0..visits.size { done < visits[i].date }
@@ -258,6 +284,12 @@ pub proof fn regular_visits_follow_the_rule(
       none => visit.date == rule.first
     }
   }
+
+  prove visit.due_dates.has(visit.due_dates[0])
+  prove not is_done_early(rule, closures, days_off, last_done, visit.due_dates[0])
+  prove not is_done_early(rule, closures, days_off, last_done, visit.date)
+  prove visit.due_dates.has(visit.date)
+    == rule.is_due(visit.date, done_after(schedule.visits, at, last_done))
 }
 
 // A visit only replaces earlier dates that couldn't be kept, and lists them once each, in order. If
@@ -286,4 +318,10 @@ pub proof fn only_missed_dates_are_replaced(
   }
 
   claim if visit.replaces().is_empty() { visit.is_regular() }
+
+  prove every day: Date {
+    if rule.interval.lands_on(rule.first, day) { not is_too_close(rule, closures, days_off, day) }
+  } by {
+    regular_days_are_not_too_close(rule, closures, days_off, day)
+  }
 }

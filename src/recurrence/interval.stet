@@ -81,6 +81,53 @@ pub spec fn Interval.spans(self, start: Date, end: Date, times: Int) -> Bool {
   }
 }
 
+// One interval takes at least its units' fewest days.
+pub proof fn span_is_long_enough(interval: Interval, start: Date, end: Date) {
+  require interval.spans(start, end, 1)
+
+  claim time.days_between(start, end) >= interval.count * interval.unit.fewest_days
+
+  months_are_long_enough(start, end, start.day)
+}
+
+// So does the time between any two dates that it lands on.
+pub proof fn landings_are_far_enough(interval: Interval, first: Date, earlier: Date, later: Date) {
+  require interval.lands_on(first, earlier) and interval.lands_on(first, later) and earlier < later
+
+  claim time.days_between(earlier, later) >= interval.count * interval.unit.fewest_days
+
+  months_are_long_enough(earlier, later, first.day)
+}
+
+proof fn months_are_long_enough(start: Date, end: Date, day: Int) {
+  spec months = (end.year - start.year) * 12 + end.month - start.month
+  spec days = time.epoch_day(end) - time.epoch_day(start)
+
+  claim if months > 0
+      and start.day == min(day, time.month_length(start.year, start.month))
+      and end.day == min(day, time.month_length(end.year, end.month)) {
+    days >= 28 * months and if start.month == end.month { days >= 365 * (end.year - start.year) }
+  }
+
+  decreases max(end.year - start.year, 0)
+
+  if end.year > start.year {
+    spec year = end.year - 1
+    spec year_before = Date {
+      year,
+      month: end.month,
+      day: max(1, min(day, time.month_length(year, end.month))),
+    }
+
+    time.year_length(year)
+    prove if end.day == min(day, time.month_length(end.year, end.month)) {
+      time.epoch_day(end) - time.epoch_day(year_before) >= 365
+    }
+
+    months_are_long_enough(start, year_before, day)
+  }
+}
+
 // Returns the time from `start` to `end`, if it's a whole number of units.
 fn whole_units(unit: Unit, start: Date, end: Date) -> Int? {
   match unit {

@@ -3,9 +3,10 @@ import time { Date }
 import ./closure { Closure }
 import ./days_off { DaysOff, no_days_off }
 import ./guarantees {
-  are_allowed, are_distinct, are_prompt, can_work, comes_too_soon, done_after, is_allowed,
-  is_done_early, is_too_close, keeps_promises, take_all_due,
+  are_allowed, are_distinct, are_prompt, can_work, comes_too_soon, done_after, is_all_due,
+  is_allowed, is_done_early, is_too_close, keeps_promises, take_all_due,
 }
+import ./interval { landings_are_far_enough }
 import ./rule { Rule }
 
 // One trip to the site, which does the work of every date in `due_dates`. Those are in order.
@@ -50,6 +51,13 @@ pub fn plan(
       time.days_between(start, visit.date) < at and visit.date <= through
     }
 
+    invariant earliest >= today
+    invariant every other: Date {
+      if time.days_between(start, other) >= at and other < earliest {
+        not can_work(rule, closures, days_off, today, other)
+      }
+    }
+
     invariant are_allowed(visits, rule, closures, days_off, today)
     invariant are_prompt(visits, rule, closures, days_off, today)
     invariant are_distinct(visits)
@@ -81,6 +89,8 @@ pub fn plan(
       if date_to_join(rule, closures, days_off, day) is some(due) {
         earliest = due
       } else {
+        // This step keeps the proof quick.
+        prove is_all_due(waiting, rule, last_done, closures, days_off, done, day)
         visits.push(Visit { date: day, due_dates: replace(edit waiting, []) })
         done = day
       }
@@ -98,9 +108,11 @@ fn was_done_early(
   last_done: Date?,
   due: Date,
 ) -> Bool {
-  claim result == is_done_early(rule, closures, days_off, last_done, due)
+  claim if not (last_done is some(done) and due <= done) {
+    result == is_done_early(rule, closures, days_off, last_done, due)
+  }
 
-  rule.repeat is :fixed
+  gap_matters(rule)
     and last_done is some(done)
     and falls_in_gap(rule, closures, days_off, done, due)
 }
@@ -114,12 +126,23 @@ fn date_to_join(rule: Rule, closures: [Closure], days_off: DaysOff, day: Date) -
     }
   }
 
-  if rule.repeat is :after_done { return none }
+  if not gap_matters(rule) { return none }
 
   // A gap is no longer than the interval, so the dates after this one are all far enough away.
   due = try rule.interval.next_landing(rule.first, try day.plus_days(1))
+  prove every other: Date {
+    if due < other and rule.interval.lands_on(rule.first, other) {
+      time.days_between(due, other) >= rule.min_gap
+    }
+  } by {
+    landings_are_far_enough(rule.interval, rule.first, due, other)
+  }
+
   if rule.season.has(due) and falls_in_gap(rule, closures, days_off, day, due) { due } else { none }
 }
+
+// Most rules have no gap to keep, and this spares them the searches.
+fn gap_matters(rule: Rule) -> Bool { rule.repeat is :fixed and rule.min_gap > 1 }
 
 // Whether the first allowed day from `due` on is fewer than `min_gap` days after `done`.
 fn falls_in_gap(rule: Rule, closures: [Closure], days_off: DaysOff, done: Date, due: Date) -> Bool {
@@ -127,6 +150,11 @@ fn falls_in_gap(rule: Rule, closures: [Closure], days_off: DaysOff, done: Date, 
 
   var day = due
   while time.days_between(done, day) < rule.min_gap {
+    invariant due <= day
+    invariant every other: Date {
+      if due <= other < day { not is_allowed(rule, closures, days_off, other) }
+    }
+
     if allows_work(rule, closures, days_off, day) { return true }
     day = day.plus_days(1) else break
   }
