@@ -4,7 +4,7 @@ part end_to_end
 import csv
 import time { Date }
 import ./closure { Closure }
-import ./days_off { DaysOff, no_days_off }
+import ./days_off { DaysOff, Holiday, no_days_off }
 import ./guarantees {
   are_distinct, can_work, comes_too_soon, fixed_dates_never_shift, is_allowed, is_done_early,
   is_too_close, keeps_promises,

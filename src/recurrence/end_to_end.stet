@@ -15,6 +15,39 @@ pub proof fn no_entry_is_in_a_closure(records: Records, today: Date, through: Da
   }
 }
 
+pub proof fn every_entry_is_on_a_working_day(
+  records: Records,
+  holidays: [Holiday],
+  today: Date,
+  through: Date,
+) {
+  require records.days_off == DaysOff.of(holidays)
+
+  claim if records.calendar(today, through) returns calendar {
+    every entry in calendar.entries() {
+      day = entry.visit.date
+      entry.rule.work_days.is_worked[day.weekday() - 1]
+        and every holiday in holidays { day < holiday.first or day > holiday.last }
+    }
+  }
+
+  if records.calendar(today, through) returns calendar {
+    prove every task in calendar.tasks {
+      every visit in task.schedule.visits {
+        is_allowed(task.rule, records.closures, records.days_off, visit.date)
+      }
+    }
+
+    prove every entry in task_by_task(calendar.tasks) {
+      is_allowed(entry.rule, records.closures, records.days_off, entry.visit.date)
+    }
+
+    prove every entry in calendar.entries() {
+      is_allowed(entry.rule, records.closures, records.days_off, entry.visit.date)
+    }
+  }
+}
+
 // A fixed rule's date is in one of its entries, or is waiting, unless the job was done since, or so
 // shortly before that it counts.
 pub proof fn no_fixed_date_is_lost(

@@ -1,8 +1,10 @@
 // What a schedule promises, in the terms that the claims on `plan` and `calendar` use.
+part steadiness
+
 import time { Date }
 import ./closure { Closure }
 import ./days_off { DaysOff }
-import ./interval { landings_are_far_enough }
+import ./interval { landings_are_far_enough, span_is_long_enough }
 import ./rule { Rule }
 import ./schedule { Schedule, Visit }
 
