@@ -21,7 +21,6 @@ pub fn DaysOff.of(holidays: [Holiday]) -> DaysOff {
   sorted = holidays.sorted_by(holiday => holiday.first)
   var kept = List<Holiday>()
   for at, holiday in sorted {
-    invariant are_in_order(kept)
     invariant every other in kept {
       every i in at..sorted.size { other.first <= sorted[i].first }
     }

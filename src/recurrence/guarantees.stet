@@ -290,8 +290,6 @@ pub proof fn regular_visits_follow_the_rule(
   prove visit.due_dates.has(visit.due_dates[0])
   prove not is_done_early(rule, closures, days_off, last_done, visit.due_dates[0])
   prove not is_done_early(rule, closures, days_off, last_done, visit.date)
-  prove visit.due_dates.has(visit.date)
-    == rule.is_due(visit.date, done_after(schedule.visits, at, last_done))
 }
 
 // A visit only replaces earlier dates that couldn't be kept, and lists them once each, in order. If

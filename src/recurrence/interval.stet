@@ -119,7 +119,6 @@ proof fn months_are_long_enough(start: Date, end: Date, day: Int) {
       day: max(1, min(day, time.month_length(year, end.month))),
     }
 
-    time.year_length(year)
     prove if end.day == min(day, time.month_length(end.year, end.month)) {
       time.epoch_day(end) - time.epoch_day(year_before) >= 365
     }

@@ -58,6 +58,7 @@ pub fn plan(
       }
     }
 
+    // The visits so far already keep their promises.
     invariant are_allowed(visits, rule, closures, days_off, today)
     invariant are_prompt(visits, rule, closures, days_off, today)
     invariant are_distinct(visits)

@@ -32,7 +32,6 @@ pub proof fn visits_keep_their_gap(
       prove not is_done_early(rule, closures, days_off, last_done, due)
       prove if at > 0 { not is_too_close(rule, closures, days_off, done) }
       prove not comes_too_soon(rule, closures, days_off, done, due)
-      prove is_allowed(rule, closures, days_off, visit.date)
     }
   }
 }
@@ -82,7 +81,6 @@ pub proof fn another_end_changes_no_visit(
   prove visit.due_dates.has(due)
   prove can_work(rule, closures, days_off, today, visit.date)
   prove not other.waiting.has(due)
-  prove at < other.visits.size
 
   spec twin = other.visits[at]
   prove twin.due_dates.has(twin.due_dates[0])
@@ -156,9 +154,7 @@ proof fn the_rest_keeps_promises(
 
   // Neither the old completion nor the new one settles a date after the visit.
   prove visit.due_dates.has(visit.due_dates[0])
-  prove visit.due_dates[0] <= made
-    and not is_done_early(rule, closures, days_off, last_done, visit.due_dates[0])
-  prove not is_too_close(rule, closures, days_off, made)
+  prove not is_too_close(rule, closures, days_off, made)  // Otherwise it wouldn't have been made.
   prove every day: Date {
     if day > made { not is_done_early(rule, closures, days_off, last_done, day) }
   }
