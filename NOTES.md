@@ -43,4 +43,5 @@ None.
 - Names match regardless of case, invisible characters, spaces at either end, the kind and number of spaces between words, and how an accent, a quote or a dash was typed. A name with nothing visible in it is blank.
 - Visits on the same day are in the order of their rules.
 - `--from` can't be before today, and `--through` can't be before the calendar's first day.
+- A `min_gap` of 5 may also be written as `5.0` or `+5`.
 - CSV columns can be in any order, and extra ones are ignored. A row whose cells are all empty is skipped, so in the list of sites it isn't a blank name.

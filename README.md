@@ -42,11 +42,53 @@ All the files are CSV with a header row, which is all that a file needs if it ha
 | | `interval` | Such as `10 days`, `2 weeks`, `1 month` or `1 year` |
 | | `first` | The first due date. For every other Monday, give a Monday and `2 weeks`. |
 | | `season` | Such as `03-01..10-31`, `11-01..02-29` or `all year` |
+| | `work_days` | Optional. Days or ranges, in any case, such as `Mon..Fri`, `Mon..Wed Fri` or `Sat..Mon`. Blank means every day. |
+| | `min_gap` | Optional. The fewest days between visits, from 1 up to the interval, counting a month as 28 days and a year as 365. Blank means 1. |
 | done | `site`, `task`, `date` | A job and the day that it was done |
 | closures | `site` | A name from the rules |
 | | `bars` | `mowing`, `inspection` or `all` |
 | | `first`, `last` | The first and last closed days |
 | sites | `site` | A site's name. It may be listed twice, or have no rule. |
+| days off | `first`, `last` | The first and last days of a holiday at every site. Holidays may overlap. |
+
+Other columns are ignored, so **a misspelled `work_days` or `min_gap` heading has no effect**.
+
+### Working days, days off and a least gap
+
+demo/crew-rules.csv has the same rules with the two optional columns, as in:
+
+    site,task,work,repeat,interval,first,season,work_days,min_gap
+    North Meadow,Path edges,mowing,fixed,2 weeks,2027-03-01,03-01..10-31,Mon..Fri,10
+
+And demo/days-off.csv has two holidays:
+
+    first,last
+    2027-03-26,2027-03-28
+    2027-05-10,2027-05-14
+
+Try them together:
+
+    out/seasonal demo/crew-rules.csv demo/done.csv demo/closures.csv --days-off demo/days-off.csv --today 2027-03-10 --through 2027-05-31
+
+```
+Mon 2027-03-15  North Meadow  Path edges  mowing
+Mon 2027-03-15  North Meadow  Fences      inspection
+Mon 2027-03-29  Mill Pond     Banks       mowing      replaces 2027-03-25
+Fri 2027-04-16  North Meadow  Fences      inspection  replaces 2027-04-15
+Mon 2027-05-17  North Meadow  Fences      inspection  replaces 2027-05-15
+Sat 2027-05-22  Mill Pond     Banks       mowing      replaces 2027-04-19
+Mon 2027-05-24  North Meadow  Path edges  mowing      regular visit, also replaces 2027-03-29, 2027-04-12, 2027-04-26, 2027-05-10
+
+Still waiting for an open day in season:
+Mill Pond  Sluice  inspection  due 2027-04-20
+```
+
+A task's *allowed day* is one that is open, in season, among its working days and not a day off. Work that is due on any other day waits for the next allowed day, even if that is next season.
+
+`min_gap` changes only fixed rules. Monday to Friday is a gap of 4.
+
+- A catch-up that would be fewer than `min_gap` days before the next visit joins that visit. The path edges could have been mown on May 17, but that is only 7 days before May 24. If the next visit is after `--through`, the dates are listed as still waiting.
+- The latest completion also settles a later due date, if the first allowed day from that date on is fewer than `min_gap` days after the completion. That date is then printed nowhere.
 
 ## The library
 
@@ -60,29 +102,41 @@ for entry in calendar.entries() {
 }
 ```
 
+Working days, a gap and days off are all optional. `WorkDays` is in work_days.stet, and `DaysOff` and `Holiday` are in days_off.stet:
+
+```stet
+work_days = WorkDays.read("Mon..Fri") else panic("those are days")
+easter = Holiday { first: in_2027(3, 26), last: in_2027(3, 29) }
+records = Records { rules: [Rule { ..paths, work_days, min_gap: 5 }], days_off: DaysOff.of([easter]) }
+```
+
+`schedule.plan` takes the days off as an optional last argument. `csv.decode<Rule>` reads only the seven required columns, and `read_rules` in src/input.stet shows how to read the other two.
+
 `calendar.tasks` has each task's own visits and its waiting dates, and `schedule.plan` plans a single task. Call `warnings.find` too, as the command does: it reports records that match no rule, such as a closure whose site is misspelled, and fixed rules with no date in season. If you have a list of sites, first call `sites.check_sites(records, listed)`. It fails with `UnlistedSites`, which has the rules' unlisted sites and the closures'.
 
 ## What's proved
 
 For every calendar that `Records.calendar` returns, and every schedule from `plan`:
 
-- No visit is inside a closure that applies to it, out of season, before today or past the calendar's end.
-- Work is done on the first such allowed day from its due date on. It's left waiting only if there is none.
-- Every due date is in exactly one visit or in the waiting list, and no other date is.
+- No visit is inside a closure that applies to it, out of season, outside its working days, on a day off, before today or past the calendar's end.
+- Work is done on the first allowed day from its due date on, passing over any that is before today, or fewer than `min_gap` days before the visit that a fixed rule's next date would get. It's left waiting only if there is none by the calendar's end.
+- Every due date that wasn't settled by the latest completion is in exactly one visit or in the waiting list, and no other date is.
+- No visit is fewer than `min_gap` days after the task's previous visit or its latest completion, for either kind of rule.
+- A later end to the calendar changes no visit. If a visit becomes its task's latest completion, a plan from that day has exactly the visits that came after it.
 - A task has at most one visit a day, so missed visits merge with each other and with a regular one on reopening day.
-- A fixed rule's due dates don't depend on the closures, and each one that is an allowed day has its visit on that day.
+- A fixed rule's due dates never shift. Each one from today on that is an allowed day, and wasn't settled, has its visit on that day.
 - An `after_done` rule is next due exactly one interval after it was last done or last planned.
-- A visit is regular if and only if its rule makes that very day due. It replaces only earlier dates on which the work wasn't allowed, and a visit that replaces none is regular.
+- A visit is regular if and only if its rule makes that very day due. It replaces only earlier dates that are before today or aren't allowed days, and a visit that replaces none is regular.
 
 A calendar has one task for each rule, counts from that task's latest completion up to today, and is refused only if two rules name the same task.
 
-`Calendar.entries` gives each visit once, with its own rule, in date order and in the rules' order within a day. From the records through to those entries, no entry is in a closure that applies to it, no task has two on one day, and each due date of a fixed rule is in an entry or is waiting.
+`Calendar.entries` gives each visit once, with its own rule, in date order and in the rules' order within a day. From the records through to those entries, no entry is in a closure that applies to it, outside its working days or in a holiday, no task has two on one day, and each due date of a fixed rule is in an entry, is waiting or was settled by a completion.
 
 `warnings.find` reports every closure whose site has no rule, every completion whose task has none and every completion dated after today. It reports a fixed rule, with its first date on or after today, if and only if that date and all of the rule's dates in the next 1,461 days are out of season. It reports nothing else, and reports an unknown site or task only once.
 
 `sites.check_sites` fails if and only if a rule or a closure is at a site that isn't listed. It then gives each such site once for the rules and once for the closures, and no others. With `--sites`, the command plans no calendar unless the list that it read has all of those sites.
 
-The exact statements are in src/main.stet and in src/recurrence: guarantees.stet, calendar.stet, end_to_end.stet, warnings.stet and sites.stet.
+The exact statements are in src/main.stet and in src/recurrence: guarantees.stet, steadiness.stet, calendar.stet, end_to_end.stet, warnings.stet and sites.stet.
 
 ### Where the proofs stop
 
@@ -97,6 +151,6 @@ They begin at the records, and end at the entries and the lists of warnings and 
 
 A closure applies only to the rules that name its site. A rule whose site is misspelled isn't covered. A list of sites catches that, unless the mistake is itself a listed name.
 
-The tests run the whole command on generated files, with up to six tasks, names spelled in five ways, `--from` and `--sites`. They check that no printed visit is in a closure, that each due date is printed once unless `--from` hides its visit, and that the calendar, the warnings and the unlisted sites match a separate model. Single plans, and the warning about a rule's season, are compared with that model over longer spans.
+The tests run the whole command on generated files, with up to six tasks, names spelled in five ways, working days, gaps, `--days-off`, `--from` and `--sites`. They check that printed visits are on allowed days, keep their gap and are steady, that each due date is printed once unless it was settled or `--from` hides its visit, and that the calendar, the warnings and the unlisted sites match a separate model. Single plans, and the warning about a rule's season, are compared with that model over longer spans.
 
-These are checked at run time, as a value is read or made: a closure can't end before it begins, an interval is at least one day, and a season's ends are real days of the year.
+These are checked at run time, as a value is read or made: a closure or a holiday can't end before it begins, an interval is at least one day, `min_gap` is from 1 up to the interval, a week has a working day, and a season's ends are real days of the year.

@@ -8,6 +8,8 @@ const demo_rules: [u8] = embed "../demo/rules.csv"
 const demo_done: [u8] = embed "../demo/done.csv"
 const demo_closures: [u8] = embed "../demo/closures.csv"
 const demo_sites: [u8] = embed "../demo/sites.csv"
+const demo_crew_rules: [u8] = embed "../demo/crew-rules.csv"
+const demo_days_off: [u8] = embed "../demo/days-off.csv"
 const march = "rules done closures --today 2027-03-10 --through 2027-03-20"
 const march_visits = """
   Mon 2027-03-15  North Meadow  Path edges  mowing
@@ -46,6 +48,29 @@ test "the demo's calendar" with scenarios {
   with_demo(() => {
     sites = each("", " --sites sites")
     expect run_command("rules done closures --today 2027-03-10 --through 2027-05-31{sites}")
+      == CommandResult { stdout }
+  })
+}
+
+test "the demo's calendar with working days, days off and a gap" with scenarios {
+  stdout = """
+    Mon 2027-03-15  North Meadow  Path edges  mowing
+    Mon 2027-03-15  North Meadow  Fences      inspection
+    Mon 2027-03-29  Mill Pond     Banks       mowing      replaces 2027-03-25
+    Fri 2027-04-16  North Meadow  Fences      inspection  replaces 2027-04-15
+    Mon 2027-05-17  North Meadow  Fences      inspection  replaces 2027-05-15
+    Sat 2027-05-22  Mill Pond     Banks       mowing      replaces 2027-04-19
+    Mon 2027-05-24  North Meadow  Path edges  mowing      regular visit, also replaces 2027-03-29, 2027-04-12, 2027-04-26, 2027-05-10
+
+    Still waiting for an open day in season:
+    Mill Pond  Sluice  inspection  due 2027-04-20
+
+    """
+
+  with_demo(() => {
+    write_file("rules", demo_crew_rules)
+    write_file("off", demo_days_off)
+    expect run_command("rules done closures --days-off off --today 2027-03-10 --through 2027-05-31")
       == CommandResult { stdout }
   })
 }

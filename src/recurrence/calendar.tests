@@ -1,4 +1,4 @@
-import ./examples { closed, completed, date, dates_text, mowing, name_of }
+import ./examples { closed, completed, date, dates_text, holiday, mowing, name_of, work_days_of }
 import ./rule { Repeat }
 
 fn paths() -> Rule { mowing(:after_done, "10 days", "2027-03-01") }
@@ -49,6 +49,17 @@ test "a completion dated in the future doesn't cancel any visit" {
   }
 
   expect listed(records, "2027-03-01", "2027-03-11") == ["03-01 Meadow Paths", "03-11 Meadow Paths"]
+}
+
+test "a program can give working days, a gap and days off" {
+  rule = Rule { ..paths(), repeat: :fixed, work_days: work_days_of("Mon..Fri"), min_gap: 5 }
+  records = Records {
+    rules: [rule],
+    completions: [completed("Meadow", "Paths", "2027-02-28")],  // It counts, even on a Sunday.
+    days_off: DaysOff.of([holiday("2027-03-11", "2027-03-12")]),
+  }
+
+  expect listed(records, "2027-03-01", "2027-03-30") == ["03-15 Meadow Paths", "03-22 Meadow Paths"]
 }
 
 test "two rules for one task are refused" {
