@@ -1,7 +1,7 @@
 # Notes
 
 ## Open questions about the spec
-None.
+- Should `--only` hide the warning about a closure whose site has no rule? The ticket leaves out the warnings about other sites, but doesn't name this one, and rule 7 forbids hiding it. That site may be a chosen one, misspelled, and the crew would then mow during nesting with no warning. So every crew gets it, even if `--sites` lists that site.
 
 ## Rules that must always hold
 1. No visit lands inside a closure that applies to it, even when closures overlap or run back to back.
@@ -10,14 +10,16 @@ None.
 4. A task never has two visits on one day. What was missed merges into one visit, which is also the regular visit if one falls on reopening day.
 5. Deferral never shifts a fixed rule's later dates, and a regular visit never moves.
 6. A rule that counts from the last visit is next due one interval after the job was done, so finishing late shifts what follows.
-7. A closure whose site matches no rule is never ignored in silence.
+7. A closure whose site matches no rule is never ignored in silence, whichever sites `--only` chooses.
 8. With a list of sites, a calendar is printed only if the site of every rule and closure is on it.
 9. A list that has all of those sites changes nothing in the calendar or the warnings.
-10. A fixed rule is warned of if and only if its first date on or after today is out of season, and so are all of its dates in the 1,461 days after that one.
+10. A fixed rule is warned of if and only if its first date on or after today is out of season, and so are all of its dates in the 1,461 days after that one. With `--only`, its site must also be chosen.
 11. Every visit is on an allowed day for its task: one that is open, in season, among its working days and not a day off.
 12. No visit is fewer than `min_gap` days after the task's previous visit, or after its latest completion up to today.
 13. The calendar is steady. A later `--through` changes no visit already shown. If a visit is recorded as done on its day, a plan from that day has the same later visits for that task.
 14. Working days, days off and `min_gap` make no difference to the warnings. A file, a command line or a program that doesn't give them needn't mention them.
+15. With `--only`, a chosen site has exactly the visits and waiting dates that it has in the whole calendar, and no other site's visit or waiting date is printed. Without it, every site's are.
+16. `--only` lets no bad file through: the files are checked whole, whichever sites are chosen.
 
 ## Other rules that a user would notice
 - If a site reopens after the season ends, the work waits for the first allowed day of a later season.
@@ -39,6 +41,8 @@ None.
 - The warnings about rules with no date in season come last, one for each such rule, in the rules' order. Closures, completions, `--from` and `--through` make no difference to them, and an `after_done` rule never gets one.
 - A rule has no dates after the year 9999, so one with none left before then gets no such warning.
 - Unlisted sites are named one to a line, as their file first spells them: the rules' first, and then the closures'. No warnings are printed with them.
+- With `--only`, a warning about a completion is printed only if the completion names a chosen site. So one whose site is misspelled is warned of only in the whole calendar.
+- Each `--only` name that no rule is at gets one line, as it was first typed, and in the options' order. Being in the list of sites, a closure or a completion isn't enough. No warnings are printed with those lines, and a fault in the files is reported in their place.
 - A closure that bars only work which its site doesn't have gives no warning.
 - Names match regardless of case, invisible characters, spaces at either end, the kind and number of spaces between words, and how an accent, a quote or a dash was typed. A name with nothing visible in it is blank.
 - Visits on the same day are in the order of their rules.
