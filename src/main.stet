@@ -5,6 +5,7 @@ import system
 import time { Date }
 import unix { Stderr }
 import zone
+import ./choice
 import ./input
 import ./recurrence/calendar { Records }
 import ./recurrence/days_off { DaysOff, no_days_off }
@@ -24,6 +25,7 @@ data Options {
   through: Date,        // the calendar's last day
   today: Date?,         // plan as if it were this day; earlier work that isn't done is overdue
   from: Date?,          // hide the visits before this day
+  only: List<Name>,     // print just this site; give it once for each of a crew's sites
 }
 
 Options is cli.Cli {
@@ -34,7 +36,8 @@ Options is cli.Cli {
   days_off as "--days-off FILE",
   through as "--through DATE",
   today as "--today DATE",
-  from as "--from DATE"
+  from as "--from DATE",
+  only as "--only SITE"
 }
 
 type Refusal { message: Text }
@@ -86,7 +89,10 @@ fn prepare_output(options: Options) -> Output {
     fail Refusal { message: "{options.rules.text()}: {e}" }
   }
 
-  Output { warnings: warnings.find(records, today), calendar: report.render(calendar, from) }
+  Output {
+    warnings: warnings.find(records, today),
+    calendar: report.render(choice.calendar_for(options.only, calendar), from),
+  }
 }
 
 // The warnings go first, since a calendar without them could ignore a closure in silence.

@@ -540,6 +540,99 @@ test "last season's work goes ahead if the next visit is put off just long enoug
   })
 }
 
+const four_sites_rules = """
+  site,task,work,repeat,interval,first,season
+  North Meadow,Paths,mowing,fixed,2 weeks,2027-04-05,03-01..10-31
+  Pond,Banks,mowing,after_done,3 weeks,2027-04-05,03-01..10-31
+  North Meadow East,Boundary fences,inspection,fixed,1 month,2027-04-05,all year
+  Pond,Sluice,inspection,fixed,1 month,2027-04-20,all year
+  Copse,Rides,mowing,fixed,1 month,2027-06-01,03-01..10-31
+
+  """
+
+const four_sites_closures = """
+  site,bars,first,last
+  North Meadow,mowing,2027-04-01,2027-04-18
+  Pond,inspection,2027-04-10,2027-05-31
+
+  """
+
+const sluice_waits = """
+
+  Still waiting for an open day in season:
+  Pond  Sluice  inspection  due 2027-04-20
+
+  """
+
+// Runs a scene on an estate of four sites, with nothing done yet.
+fn with_four_sites(scene: fn()) {
+  with_demo(() => {
+    write_file("rules", four_sites_rules)
+    write_file("done", "site,task,date\n")
+    write_file("closures", four_sites_closures)
+    scene()
+  })
+}
+
+test "--only prints one whole name's visits, in columns that fit them" with scenarios {
+  stdout = """
+    Mon 2027-04-19  North Meadow  Paths  mowing  regular visit, also replaces 2027-04-05
+    Mon 2027-05-03  North Meadow  Paths  mowing
+
+    """
+
+  with_four_sites(() => {
+    expect run_command("{april} --only 'North Meadow'") == CommandResult { stdout }
+  })
+}
+
+test "chosen sites keep the rules' order, however and how often they're typed" with scenarios {
+  visits = """
+    Mon 2027-04-05  Pond               Banks            mowing
+    Mon 2027-04-05  North Meadow East  Boundary fences  inspection
+    Mon 2027-04-26  Pond               Banks            mowing
+
+    """
+
+  with_four_sites(() => {
+    expect run_command("{april} --only 'north  MEADOW east' --only pond --only POND")
+      == CommandResult { stdout: "{visits}{sluice_waits}" }
+  })
+}
+
+test "a chosen site with no visits says so, and lists only its own waiting work" with scenarios {
+  with_four_sites(() => {
+    expect run_command("{april} --only Copse") == CommandResult { stdout: "No visits.\n" }
+    expect run_command("{april} --only Pond --from 2027-04-27")
+      == CommandResult { stdout: "No visits.\n{sluice_waits}" }
+  })
+}
+
+test "--only works with the other options" with scenarios {
+  visit = "Wed 2027-04-28  Pond  Banks  mowing  replaces 2027-04-26\n"
+  with_four_sites(() => {
+    write_file("off", "first,last\n2027-04-26,2027-04-27\n")
+    write_file("sites", "site\nPond\nCopse\nNorth Meadow\nNorth Meadow East\n")
+    expect run_command("{april} --days-off off --sites sites --from 2027-04-10 --only Pond")
+      == CommandResult { stdout: "{visit}{sluice_waits}" }
+  })
+}
+
+test "a fault at another site is still refused" with scenarios {
+  with_four_sites(() => {
+    write_file("sites", "site\nPond\nNorth Meadow\nNorth Meadow East\n")
+    expect run_command("{april} --sites sites --only Pond")
+      == refused("rules: Copse isn't in the list of sites")
+
+    write_file(
+      "rules",
+      "{four_sites_rules}Copse,Rides,mowing,fixed,1 month,2027-06-15,03-01..10-31\n",
+    )
+    expect run_command("{april} --only Pond")
+      == refused("rules: there are two rules for Rides at Copse")
+  })
+}
+
 test "dates that are out of order are refused" with scenarios {
   with_demo(() => {
     expect run_command("{march} --from 2027-03-21")
