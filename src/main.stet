@@ -5,7 +5,7 @@ import system
 import time { Date }
 import unix { Stderr }
 import zone
-import ./choice
+import ./choice { UnmatchedNames }
 import ./input
 import ./recurrence/calendar { Records }
 import ./recurrence/days_off { DaysOff, no_days_off }
@@ -25,7 +25,7 @@ data Options {
   through: Date,        // the calendar's last day
   today: Date?,         // plan as if it were this day; earlier work that isn't done is overdue
   from: Date?,          // hide the visits before this day
-  only: List<Name>,     // print just this site; give it once for each of a crew's sites
+  only: List<Name>,     // print this site's work, and leave out the sites that aren't chosen
 }
 
 Options is cli.Cli {
@@ -89,6 +89,8 @@ fn prepare_output(options: Options) -> Output {
     fail Refusal { message: "{options.rules.text()}: {e}" }
   }
 
+  choice.check_names(options.only, records.rules)
+
   Output {
     warnings: warnings.find(records, today),
     calendar: report.render(choice.calendar_for(options.only, calendar), from),
@@ -121,6 +123,10 @@ fn main() -> u8 {
       UnlistedSites(unlisted) => {
         log_unlisted(options.rules, unlisted.in_rules)
         log_unlisted(options.closures, unlisted.in_closures)
+      }
+      UnmatchedNames(unmatched) => for name in unmatched.names {
+        message = "--only: no rule is at {name}"
+        Log.line("seasonal: {system.unquoted_line(message)}")
       }
     }
 

@@ -628,8 +628,40 @@ test "a fault at another site is still refused" with scenarios {
       "rules",
       "{four_sites_rules}Copse,Rides,mowing,fixed,1 month,2027-06-15,03-01..10-31\n",
     )
-    expect run_command("{april} --only Pond")
+    expect run_command("{april} --only {each("Pond", "Marsh")}")
       == refused("rules: there are two rules for Rides at Copse")
+  })
+}
+
+test "a chosen name that no rule is at is refused, wherever else it appears" with scenarios {
+  with_four_sites(() => {
+    expect run_command("{april} --only Pond --only Marsh") == refused("--only: no rule is at Marsh")
+
+    write_file("done", "site,task,date\nMarsh,Reeds,2027-03-30\n")
+    write_file("closures", "{four_sites_closures}Marsh,all,2027-04-01,2027-04-30\n")
+    write_file("sites", "site\nPond\nCopse\nNorth Meadow\nNorth Meadow East\nMarsh\n")
+    expect run_command("{april} --sites sites --only Marsh")
+      == refused("--only: no rule is at Marsh")
+  })
+}
+
+test "each name that matches nothing is given once, and can't erase its line" with scenarios {
+  stderr = """
+    seasonal: --only: no rule is at North
+    seasonal: --only: no rule is at a\\x0a\\x1b[2K
+
+    """
+
+  with_four_sites(() => {
+    expect run_command("{april} --only North --only Pond --only 'a\n\u{1b}[2K' --only NORTH")
+      == CommandResult { exit_code: 2, stderr }
+  })
+}
+
+test "a blank chosen name is refused" with scenarios {
+  with_four_sites(() => {
+    expect run_command("{april}{each("", " --only Pond")} --only '{each("", " ", "\u{200b}")}'")
+      == refused("--only can't be blank (see --help)")
   })
 }
 

@@ -22,7 +22,7 @@ pub fn check_sites(records: Records, listed: [Name]) fails UnlistedSites {
   }
 }
 
-fn unlisted(sites: [Name], listed: [Name]) -> List<Name> {
+pub fn unlisted(sites: [Name], listed: [Name]) -> List<Name> {
   claim are_the_unlisted(result, sites, listed)
 
   var found = List<Name>()
