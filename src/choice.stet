@@ -4,6 +4,7 @@ import ./recurrence/calendar { Calendar }
 import ./recurrence/name { Name }
 import ./recurrence/rule { Rule }
 import ./recurrence/sites { unlisted }
+import ./recurrence/warnings { Warning }
 
 // It has each name once, as it was first typed.
 pub data UnmatchedNames { names: List<Name> }
@@ -20,4 +21,17 @@ pub fn calendar_for(chosen: [Name], take whole: Calendar) -> Calendar {
   keys = Set.of(chosen.map(site => site.key))
   whole.tasks.retain(task => keys.has(task.rule.site.key))
   whole
+}
+
+pub fn warnings_for(chosen: [Name], take all: List<Warning>) -> List<Warning> {
+  if chosen.is_empty() { return all }
+  keys = Set.of(chosen.map(site => site.key))
+  all.retain(warning => match warning {
+    // This may be a chosen site's closure, misspelled, so every crew has to hear of it.
+    :closure_at_unknown_site(_) => true
+    :completion_of_unknown_task(done) | :completion_in_future(done) => keys.has(done.site.key)
+    :no_date_in_season(rule, _) => keys.has(rule.site.key)
+  })
+
+  all
 }

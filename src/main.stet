@@ -92,7 +92,7 @@ fn prepare_output(options: Options) -> Output {
   choice.check_names(options.only, records.rules)
 
   Output {
-    warnings: warnings.find(records, today),
+    warnings: choice.warnings_for(options.only, warnings.find(records, today)),
     calendar: report.render(choice.calendar_for(options.only, calendar), from),
   }
 }

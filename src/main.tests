@@ -665,6 +665,48 @@ test "a blank chosen name is refused" with scenarios {
   })
 }
 
+test "--only leaves out the warnings about other sites" with scenarios {
+  done = "site,task,date\nCopse,Rides,2027-04-09\npond,Banks,2027-03-30\nPond,Reeds,2027-03-30\n"
+  never_in_season = each("", "Copse,Trees,inspection,fixed,1 year,2027-02-15,03-01..10-31\n")
+  with_four_sites(() => {
+    write_file("rules", "{four_sites_rules}{never_in_season}")
+    write_file("done", done)
+    expect run_command("{april} --only Pond") == CommandResult {
+      stdout: "Tue 2027-04-20  Pond  Banks  mowing\n{sluice_waits}",
+      stderr: "seasonal: warning: Reeds at Pond is recorded as done, but has no rule\n",
+    }
+  })
+}
+
+test "a chosen site's warnings keep their wording and order" with scenarios {
+  done = "site,task,date\nCOPSE,Rides,2027-04-09\nMarsh,Reeds,2027-03-30\nCopse,Ash,2027-03-30\n"
+  stderr = """
+    seasonal: warning: Rides at COPSE is recorded as done on 2027-04-09, which is after today
+    seasonal: warning: Ash at Copse is recorded as done, but has no rule
+    seasonal: warning: Trees at Copse has no date in season in the four years from 2028-02-15
+
+    """
+
+  with_four_sites(() => {
+    write_file(
+      "rules",
+      "{four_sites_rules}Copse,Trees,inspection,fixed,1 year,2027-02-15,03-01..10-31",
+    )
+    write_file("done", done)
+    expect run_command("{april} --only copse") == CommandResult { stdout: "No visits.\n", stderr }
+  })
+}
+
+test "a crew is still warned of a closure that may be its own, misspelled" with scenarios {
+  with_four_sites(() => {
+    write_file("closures", "site,bars,first,last\nPnod,all,2027-04-01,2027-04-30\n")
+    write_file("sites", "site\nPond\nCopse\nNorth Meadow\nNorth Meadow East\nPnod\n")
+    outcome = run_command("{april} --only Pond{each("", " --sites sites")}")
+    expect outcome.exit_code == 0 and outcome.stdout.starts_with("Mon 2027-04-05  Pond  Banks")
+    expect outcome.stderr == "seasonal: warning: Pnod has a closure, but no rule names that site\n"
+  })
+}
+
 test "dates that are out of order are refused" with scenarios {
   with_demo(() => {
     expect run_command("{march} --from 2027-03-21")
