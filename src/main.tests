@@ -939,7 +939,7 @@ fn expected_rows(estate: Estate) -> List<List<Text>> {
   rows
 }
 
-fn expected_warnings(estate: Estate) -> Text {
+fn expected_warnings(estate: Estate, shown: [Site] = Site.all) -> Text {
   var warnings = List<Text>()
   for at, row in estate.closures {
     is_known = estate.rules().any(rule => rule.site == row.site)
@@ -949,6 +949,7 @@ fn expected_warnings(estate: Estate) -> Text {
   }
 
   for at, row in estate.completions {
+    if not shown.has(row.site) { continue }
     job = (row.site, row.task)
     record = "{row.task.spelled(row.spelling)} at {row.site.spelled(row.spelling)}"
     is_known = estate.rules().any(rule => (rule.site, rule.task) == job)
@@ -963,6 +964,7 @@ fn expected_warnings(estate: Estate) -> Text {
   }
 
   for row in estate.rules() {
+    if not shown.has(row.site) { continue }
     from = out_of_season_from(row.rule(), estate.today()) else continue
     job = "{row.task.spelled(row.spelling)} at {row.site.spelled(row.spelling)}"
     warnings.push("{job} has no date in season in the four years from {from}")
@@ -1018,5 +1020,59 @@ test "a list of every site changes nothing, however it spells them" (
   scenarios.run(main, autostart: false, () => {
     write_file("sites", sites_file(Site.all.map(site => SiteRow { site, spelling })))
     expect run_command("{set_up(estate, none)} --sites sites") == run_on(estate, none)
+  })
+}
+
+fn only_options(chosen: [SiteRow]) -> Text {
+  chosen.map(row => " --only \"{row.site.spelled(row.spelling)}\"").join("")
+}
+
+test "a crew's sheet is the whole calendar, cut down to its sites" (
+  estate: Estate,
+  first: Spelling,
+  others: SiteRows,
+) with scenarios {
+  rules = estate.rules()
+  last_rule = rules.last() else return
+  chosen = [SiteRow { site: last_rule.site, spelling: first }]
+    + others.filter(row => rules.any(rule => rule.site == row.site))
+
+  shown = chosen.map(row => row.site)
+  alone = Estate { ..estate, rule_rows: rules.filter(rule => shown.has(rule.site)) }
+  scenarios.run(main, autostart: false, () => {
+    whole = run_on(estate, estate.from()).stdout
+    sheet = run_command("{set_up(estate, estate.from())}{only_options(chosen)}")
+    for rule in rules {
+      expect lines_of(rule, sheet.stdout)
+        == if shown.has(rule.site) { lines_of(rule, whole) } else { [] }
+    }
+
+    expect printed_rows(sheet.stdout) == expected_rows(alone)
+
+    // The columns are as wide as if the other sites had no rules.
+    expect sheet == CommandResult {
+      stdout: run_on(alone, estate.from()).stdout,
+      stderr: expected_warnings(estate, shown),
+    }
+  })
+}
+
+test "a choice is refused just if no rule is at one of its sites" (estate: Estate, chosen: SiteRows)
+    with scenarios {
+  var stderr = ""
+  for at, row in chosen {
+    is_known = estate.rules().any(rule => rule.site == row.site)
+    if not is_known and chosen[..at].all(earlier => earlier.site != row.site) {
+      stderr += "seasonal: --only: no rule is at {row.site.spelled(row.spelling)}\n"
+    }
+  }
+
+  scenarios.run(main, autostart: false, () => {
+    outcome = run_command("{set_up(estate, none)}{only_options(chosen)}")
+    if stderr.is_empty() {
+      expect outcome.exit_code == 0
+    } else {
+      expect outcome == CommandResult { exit_code: 2, stderr }
+    }
   })
 }

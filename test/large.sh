@@ -24,12 +24,22 @@ for day in 03-01 03-15 03-29 08-01 08-02 08-16 08-30 09-13 09-27 10-11 10-25; do
   echo "2027-$day 50000"
 done | diff - counts
 
-# A list of all those sites changes nothing. An empty one has each named once for each file.
+# A list of all those sites changes nothing.
 awk 'BEGIN { print "site"; for (site = 0; site < 10000; site++) print "S" site }' > sites.csv
 "$PROGRAM" rules.csv done.csv closures.csv --sites sites.csv --today 2027-01-01 \
   --through 2027-12-31 > checked
 cmp out checked
 
+# Nor does choosing all of them. Choosing two gives their lines, in narrower columns.
+"$PROGRAM" rules.csv done.csv closures.csv $(sed '1d; s/^/--only=/' sites.csv) --today 2027-01-01 \
+  --through 2027-12-31 > chosen
+cmp out chosen
+"$PROGRAM" rules.csv done.csv closures.csv --only s99 --only s10 --today 2027-01-01 \
+  --through 2027-12-31 > chosen
+[ "$(wc -l < chosen)" -eq 110 ]
+grep -E ' s(10|99) ' out | sed 's/    t/  t/' | cmp - chosen
+
+# With an empty list, each site is named once for each file.
 echo site > no-sites.csv
 code=0
 "$PROGRAM" rules.csv done.csv closures.csv --sites no-sites.csv --today 2027-01-01 \
