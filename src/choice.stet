@@ -4,19 +4,29 @@ import ./recurrence/calendar { Calendar }
 import ./recurrence/name { Name }
 import ./recurrence/rule { Rule }
 import ./recurrence/sites { unlisted }
-import ./recurrence/warnings { Warning }
+import ./recurrence/warnings { Warning, has_site }
 
 // It has each name once, as it was first typed.
 pub data UnmatchedNames { names: List<Name> }
 
 // A mistyped name would otherwise tell a crew that it has no visits.
 pub fn check_names(chosen: [Name], rules: [Rule]) fails UnmatchedNames {
+  claim succeeds == every name in chosen { has_site(rules, name) }
+  claim if fails UnmatchedNames { names } {
+    (every name in names { chosen.has(name) and not has_site(rules, name) })
+      and every name in chosen {
+        has_site(rules, name) or any other in names { other.key == name.key }
+      }
+  }
+
   if chosen.is_empty() { return }
   names = unlisted(chosen, rules.map(rule => rule.site))
   if not names.is_empty() { fail UnmatchedNames { names } }
 }
 
 pub fn calendar_for(chosen: [Name], take whole: Calendar) -> Calendar {
+  claim is_cut_from(result, old whole, chosen)
+
   if chosen.is_empty() { return whole }
   keys = Set.of(chosen.map(site => site.key))
   whole.tasks.retain(task => keys.has(task.rule.site.key))
@@ -24,14 +34,48 @@ pub fn calendar_for(chosen: [Name], take whole: Calendar) -> Calendar {
 }
 
 pub fn warnings_for(chosen: [Name], take all: List<Warning>) -> List<Warning> {
+  claim result == (old all).filter(warning => concerns(warning, chosen))
+
   if chosen.is_empty() { return all }
   keys = Set.of(chosen.map(site => site.key))
-  all.retain(warning => match warning {
+  prove every warning: Warning { is_for(warning, keys) == concerns(warning, chosen) }
+  all.retain(warning => is_for(warning, keys))
+  all
+}
+
+fn is_for(warning: Warning, site_keys: Set<Text>) -> Bool {
+  match warning {
     // This may be a chosen site's closure, misspelled, so every crew has to hear of it.
     :closure_at_unknown_site(_) => true
-    :completion_of_unknown_task(done) | :completion_in_future(done) => keys.has(done.site.key)
-    :no_date_in_season(rule, _) => keys.has(rule.site.key)
-  })
+    :completion_of_unknown_task(done) | :completion_in_future(done) => site_keys.has(done.site.key)
+    :no_date_in_season(rule, _) => site_keys.has(rule.site.key)
+  }
+}
 
-  all
+// A crew misses none of its own visits, and is sent to nobody else's.
+pub proof fn a_crew_gets_just_its_own_entries(chosen: [Name], whole: Calendar) {
+  claim every entry in whole.entries() {
+    if is_shown(entry.rule.site, chosen) { calendar_for(chosen, whole).entries().has(entry) }
+  }
+
+  claim every entry in calendar_for(chosen, whole).entries() {
+    is_shown(entry.rule.site, chosen) and whole.entries().has(entry)
+  }
+}
+
+// `sheet` has the chosen sites' tasks, unchanged and in their order, and no others.
+pub spec fn is_cut_from(sheet: Calendar, whole: Calendar, chosen: [Name]) -> Bool {
+  sheet.tasks == whole.tasks.filter(task => is_shown(task.rule.site, chosen))
+}
+
+spec fn is_shown(site: Name, chosen: [Name]) -> Bool {
+  chosen.is_empty() or any name in chosen { name.key == site.key }
+}
+
+spec fn concerns(warning: Warning, chosen: [Name]) -> Bool {
+  match warning {
+    :closure_at_unknown_site(_) => true
+    :completion_of_unknown_task(done) | :completion_in_future(done) => is_shown(done.site, chosen)
+    :no_date_in_season(rule, _) => is_shown(rule.site, chosen)
+  }
 }

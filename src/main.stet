@@ -11,7 +11,7 @@ import ./recurrence/calendar { Records }
 import ./recurrence/days_off { DaysOff, no_days_off }
 import ./recurrence/name { Name }
 import ./recurrence/sites { UnlistedSites, are_all_listed, check_sites }
-import ./recurrence/warnings { Warning }
+import ./recurrence/warnings { Warning, has_site, warns_of_site }
 import ./report
 
 // Prints a calendar of mowing and inspections that keeps clear of nesting closures.
@@ -63,6 +63,23 @@ fn prepare_output(options: Options) -> Output {
   claim before Records.calendar(planned, _, _) {
     if options.sites is not none {
       any input.read_sites(_) returned listed { are_all_listed(planned, listed) }
+    }
+  }
+
+  // What's laid out is the whole estate's calendar, cut down to the chosen sites.
+  claim before report.render(sheet, _) {
+    any Records.calendar(planned, _, _) returned whole {
+      choice.is_cut_from(sheet, whole, options.only)
+        and every name in options.only { has_site(planned.rules, name) }
+    }
+  }
+
+  // Whichever sites are chosen, no closure is ignored in silence.
+  claim if succeeds {
+    any Records.calendar(planned, _, _) returned _ {
+      every closure in planned.closures {
+        has_site(planned.rules, closure.site) or warns_of_site(result.warnings, closure.site)
+      }
     }
   }
 

@@ -99,7 +99,7 @@ fn start_of_gap(rule: Rule, today: Date) -> Date? {
   start
 }
 
-spec fn has_site(rules: [Rule], site: Name) -> Bool {
+pub spec fn has_site(rules: [Rule], site: Name) -> Bool {
   any rule in rules { rule.site.key == site.key }
 }
 
@@ -126,7 +126,7 @@ spec fn is_out_of_season(rule: Rule, today: Date, from: Date) -> Bool {
     }
 }
 
-spec fn warns_of_site(warnings: [Warning], site: Name) -> Bool {
+pub spec fn warns_of_site(warnings: [Warning], site: Name) -> Bool {
   any warning in warnings {
     warning is :closure_at_unknown_site(other) and other.key == site.key
   }
