@@ -90,6 +90,24 @@ A task's *allowed day* is one that is open, in season, among its working days an
 - A catch-up that would be fewer than `min_gap` days before the next visit joins that visit. The path edges could have been mown on May 17, but that is only 7 days before May 24. If the next visit is after `--through`, the dates are listed as still waiting.
 - The latest completion also settles a later due date, if the first allowed day from that date on is fewer than `min_gap` days after the completion. That date is then printed nowhere.
 
+### One crew's sites
+
+`--only SITE` prints just that site's visits, waiting work and warnings. Give it once for each of a crew's sites:
+
+    out/seasonal demo/rules.csv demo/done.csv demo/closures.csv --only "mill pond" --today 2027-03-10 --through 2027-05-31
+
+```
+Thu 2027-03-25  Mill Pond  Banks  mowing
+Fri 2027-05-21  Mill Pond  Banks  mowing  replaces 2027-04-15
+
+Still waiting for an open day in season:
+Mill Pond  Sluice  inspection  due 2027-04-20
+```
+
+A name has to match a whole site's name, but case and spacing don't matter. If it's blank, or no rule is at that site, the command says so, prints no calendar and exits with 2. The files are still checked whole, so a fault at another site is still refused.
+
+**Every crew is warned of a closure whose site has no rule,** since it may be one of their own sites, misspelled.
+
 ## The library
 
 The library is the folder src/recurrence, which reads no files and no clock. Copy it into your project, and import its modules by path. [demo/example.stet](demo/example.stet) is a whole program, and this is the heart of it:
@@ -136,7 +154,9 @@ A calendar has one task for each rule, counts from that task's latest completion
 
 `sites.check_sites` fails if and only if a rule or a closure is at a site that isn't listed. It then gives each such site once for the rules and once for the closures, and no others. With `--sites`, the command plans no calendar unless the list that it read has all of those sites.
 
-The exact statements are in src/main.stet and in src/recurrence: guarantees.stet, steadiness.stet, calendar.stet, end_to_end.stet, warnings.stet and sites.stet.
+With `--only`, the calendar that the command lays out has the chosen sites' tasks, with exactly the visits and waiting dates that they have in the whole calendar, and no other task. Without it, it has every task. None is laid out unless a rule is at each chosen site, and the check of the names fails only for those that no rule is at. `choice.warnings_for` keeps, in their order, just the warnings about chosen sites and about closures whose site has no rule. Whichever sites are chosen, each such closure's site is among the warnings that the command has to print.
+
+The exact statements are in src/main.stet, in src/choice.stet and in src/recurrence: guarantees.stet, steadiness.stet, calendar.stet, end_to_end.stet, warnings.stet and sites.stet.
 
 ### Where the proofs stop
 
@@ -144,13 +164,14 @@ They begin at the records, and end at the entries and the lists of warnings and 
 
 - Which spellings have the same key, and so count as the same name.
 - Reading the files and the options, finding today's date, and passing those to the library.
-- The printed calendar, including `--from`, the words "regular visit" and the waiting list.
+- The printed calendar, including `--from`, the columns' widths, the words "regular visit" and the waiting list.
 - The wording, order and printing of the warnings and refusals, and the exit codes.
 - That a rule with no date in season is reported just once.
+- That the command prints just the warnings that `choice.warnings_for` keeps, and that a blank `--only` is refused.
 - That a list with every site changes nothing that the command prints.
 
 A closure applies only to the rules that name its site. A rule whose site is misspelled isn't covered. A list of sites catches that, unless the mistake is itself a listed name.
 
-The tests run the whole command on generated files, with up to six tasks, names spelled in five ways, working days, gaps, `--days-off`, `--from` and `--sites`. They check that printed visits are on allowed days, keep their gap and are steady, that each due date is printed once unless it was settled or `--from` hides its visit, and that the calendar, the warnings and the unlisted sites match a separate model. Single plans, and the warning about a rule's season, are compared with that model over longer spans.
+The tests run the whole command on generated files, with up to six tasks, names spelled in five ways, working days, gaps, `--days-off`, `--from`, `--sites` and `--only`. They check that printed visits are on allowed days, keep their gap and are steady, that each due date is printed once unless it was settled or `--from` hides its visit, that a crew's lines are the same as in the whole calendar, and that the calendar, the warnings and the unlisted sites match a separate model. Single plans, and the warning about a rule's season, are compared with that model over longer spans.
 
 These are checked at run time, as a value is read or made: a closure or a holiday can't end before it begins, an interval is at least one day, `min_gap` is from 1 up to the interval, a week has a working day, and a season's ends are real days of the year.

@@ -75,6 +75,23 @@ test "the demo's calendar with working days, days off and a gap" with scenarios 
   })
 }
 
+test "the demo's calendar for one site" with scenarios {
+  stdout = """
+    Thu 2027-03-25  Mill Pond  Banks  mowing
+    Fri 2027-05-21  Mill Pond  Banks  mowing  replaces 2027-04-15
+
+    Still waiting for an open day in season:
+    Mill Pond  Sluice  inspection  due 2027-04-20
+
+    """
+
+  with_demo(() => {
+    expect run_command(
+      "rules done closures --only 'mill pond' --today 2027-03-10 --through 2027-05-31"
+    ) == CommandResult { stdout }
+  })
+}
+
 test "--from hides earlier visits without making them overdue" with scenarios {
   with_demo(() => {
     expect run_command(
