@@ -134,43 +134,50 @@ records = Records { rules: [Rule { ..paths, work_days, min_gap: 5 }], days_off: 
 
 ## What's proved
 
-For every calendar that `Records.calendar` returns, and every schedule from `plan`:
+These hold for every calendar from `Records.calendar` and every schedule from `plan`. A task's *latest completion* is its last one up to today. It *settles* all that was due up to that day, and with `min_gap` it may settle a later date too, as described above.
 
 - No visit is inside a closure that applies to it, out of season, outside its working days, on a day off, before today or past the calendar's end.
-- Work is done on the first allowed day from its due date on, passing over any that is before today, or fewer than `min_gap` days before the visit that a fixed rule's next date would get. It's left waiting only if there is none by the calendar's end.
-- Every due date that wasn't settled by the latest completion is in exactly one visit or in the waiting list, and no other date is.
+- Work is done on the first allowed day from its due date on, and not before today. A fixed rule also skips a day that is fewer than `min_gap` days before the visit that its next date would get. Work is left waiting only if it finds no day by the calendar's end.
+- Up to the calendar's end, each due date that isn't settled is in exactly one visit or in the waiting list. No other date is.
 - No visit is fewer than `min_gap` days after the task's previous visit or its latest completion, for either kind of rule.
-- A later end to the calendar changes no visit. If a visit becomes its task's latest completion, a plan from that day has exactly the visits that came after it.
+- A later end to the calendar changes no visit. If a visit is recorded as done on its day, a plan from that day has the same later visits for that task.
 - A task has at most one visit a day, so missed visits merge with each other and with a regular one on reopening day.
-- A fixed rule's due dates never shift. Each one from today on that is an allowed day, and wasn't settled, has its visit on that day.
+- A fixed rule's due dates never shift. Each one from today to the calendar's end has its visit on that very day, if the day is allowed and the date isn't settled.
 - An `after_done` rule is next due exactly one interval after it was last done or last planned.
 - A visit is regular if and only if its rule makes that very day due. It replaces only earlier dates that are before today or aren't allowed days, and a visit that replaces none is regular.
 
-A calendar has one task for each rule, counts from that task's latest completion up to today, and is refused only if two rules name the same task.
+**The calendar** has one task for each rule, and is refused only if two rules name the same task. `Calendar.entries` lists each visit once, with its own rule, in date order and in the rules' order within a day.
 
-`Calendar.entries` gives each visit once, with its own rule, in date order and in the rules' order within a day. From the records through to those entries, no entry is in a closure that applies to it, outside its working days or in a holiday, no task has two on one day, and each due date of a fixed rule is in an entry, is waiting or was settled by a completion.
+**Warnings.** `warnings.find` reports these, and nothing else:
 
-`warnings.find` reports every closure whose site has no rule, every completion whose task has none and every completion dated after today. It reports a fixed rule, with its first date on or after today, if and only if that date and all of the rule's dates in the next 1,461 days are out of season. It reports nothing else, and reports an unknown site or task only once.
+- Each site that has a closure but no rule, once.
+- Each task that has a completion but no rule, once.
+- Each completion dated after today.
+- Each fixed rule whose next date from today on is out of season, along with all of its dates in the 1,461 days after that one.
 
-`sites.check_sites` fails if and only if a rule or a closure is at a site that isn't listed. It then gives each such site once for the rules and once for the closures, and no others. With `--sites`, the command plans no calendar unless the list that it read has all of those sites.
+**The list of sites.** With `--sites`, no calendar is planned unless the site of every rule and closure is listed. `sites.check_sites` fails for no other reason, and names just the unlisted sites, once for the rules and once for the closures.
 
-With `--only`, the calendar that the command lays out has the chosen sites' tasks, with exactly the visits and waiting dates that they have in the whole calendar, and no other task. Without it, it has every task. None is laid out unless a rule is at each chosen site, and the check of the names fails only for those that no rule is at. `choice.warnings_for` keeps, in their order, just the warnings about chosen sites and about closures whose site has no rule. Whichever sites are chosen, each such closure's site is among the warnings that the command has to print.
+**One crew's sites.** With `--only`:
+
+- The calendar has just the chosen sites' tasks, with the same visits and waiting dates as in the whole calendar. Without the option, it has every task.
+- A name is refused as matching nothing if and only if no rule is at that site.
+- The filter on warnings keeps, in their order, just those that name a chosen site and those about a closure whose site has no rule. The command has that last kind to print whichever sites are chosen.
 
 The exact statements are in src/main.stet, in src/choice.stet and in src/recurrence: guarantees.stet, steadiness.stet, calendar.stet, end_to_end.stet, warnings.stet and sites.stet.
 
 ### Where the proofs stop
 
-They begin at the records, and end at the entries and the lists of warnings and unlisted sites. They compare names by their keys, and rely on the standard library's claims about dates and sorting. So these are only tested:
+They begin once the files have been read, and end before anything is printed. They rely on the standard library's claims about dates and sorting. So these are only tested:
 
-- Which spellings have the same key, and so count as the same name.
+- Which spellings count as the same name.
 - Reading the files and the options, finding today's date, and passing those to the library.
 - The printed calendar, including `--from`, the columns' widths, the words "regular visit" and the waiting list.
 - The wording, order and printing of the warnings and refusals, and the exit codes.
 - That a rule with no date in season is reported just once.
-- That the command prints just the warnings that `choice.warnings_for` keeps, and that a blank `--only` is refused.
+- That the command prints just the warnings that the `--only` filter keeps, and that a blank `--only` is refused.
 - That a list with every site changes nothing that the command prints.
 
-A closure applies only to the rules that name its site. A rule whose site is misspelled isn't covered. A list of sites catches that, unless the mistake is itself a listed name.
+**To all of these rules, a misspelled site is another site.** A rule there escapes the real site's closures and is missing from its crew's sheet, and a closure there protects nothing. A list of sites catches both, unless the mistake is itself a listed name. It doesn't catch a misspelled completion, which settles nothing, and whose warning `--only` hides.
 
 The tests run the whole command on generated files, with up to six tasks, names spelled in five ways, working days, gaps, `--days-off`, `--from`, `--sites` and `--only`. They check that printed visits are on allowed days, keep their gap and are steady, that each due date is printed once unless it was settled or `--from` hides its visit, that a crew's lines are the same as in the whole calendar, and that the calendar, the warnings and the unlisted sites match a separate model. Single plans, and the warning about a rule's season, are compared with that model over longer spans.
 
