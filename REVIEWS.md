@@ -33,3 +33,37 @@ Each of these could be deliberate, but could hurt a user. Those that can put mow
 6. **With `min_gap` equal to the interval, being a day late drops the next visit** (README.md gives the rule). With a gap of 14, and March 1's mowing done on March 2, March 15 is printed nowhere, and the next visit is 27 days later.
 7. **Two extra columns with the same heading, such as `note,note`, are refused,** though README.md says that other columns are ignored. The message is clear.
 8. **Case matters for the Turkish dotless i:** a closure at `IŞIK` misses a rule at `Işık`, with the same warning as in the bug above.
+
+## 2027-01-06, at e478e2d
+I looked where the review above didn't, and found one small bug, in the library. The command gave no date that the rules forbid. The bug above is still there, and an em dash typed as `--`, or `«Au»` for `"Au"`, misses a closure in the same way.
+
+### What I tried
+- Following the calendar: 60 estates, planned again on each of 241 days from the growing log. In half, the crew missed jobs and new closures came in. All 5,516 visits made kept to their closures, working days and gaps, and with nothing missed they were the first day's calendar. A release build gave the same output on every twentieth day.
+- 15,000 damaged copies of the demo's files. Nothing panicked, and each refusal named a file. Also other ways of writing dates, numbers, headings and options, and wide, right-to-left and control characters in names.
+- Slow, non-blocking and closed outputs, and a limit on file size. No line was lost with an exit code of 0.
+- The library called directly, and released in a new project without proofs/.
+- Size, for 1,000 rules: 2 s for 50 years, 1 s with a million completions, and 18 s for 20 years with 736,000 one-day closures.
+
+The cases below use the same files and dates as above, unless they say otherwise.
+
+### Bug: `schedule.plan` counts a completion dated after today, and loses the visits up to it
+- **Input:** `plan(rule, last_done, [], today, through)`, for the rule above with its season left out, where `today` is 2027-03-01, `through` is 2027-04-15 and `last_done` is 2027-04-01, as a slip in a log would give.
+- **Right answer:** visits on March 1, 15 and 29 and April 12, as `Records.calendar` gives for that completion. NOTES.md says that one "dated after today is ignored". README.md says of "every schedule from `plan`" that the latest completion is the "last one up to today", and that each due date it doesn't settle is in a visit or waiting.
+- **What it did:** it returned only April 12, with nothing waiting and no failure. The command isn't affected.
+
+### For the owner to decide
+These are numbered on from the list above. Each exits with 0 and gives no warning.
+
+9. **Two ditto marks in a notes column hide a closure, even with `--sites`.** With the closures below, typed by hand, Meadow is mown on March 15 and 29. It's valid CSV, in which the last row is part of the first one's note. One such mark alone is refused. Should a cell with a line break get a warning?
+
+       site,bars,first,last,note
+       Meadow,all,2026-03-10,2026-04-05,"
+       Meadow,all,2027-03-10,2027-04-05,"
+
+10. **Work that is held over to next season lands in nesting time, unless next year's closure is already in the file** (NOTES.md says that closures don't repeat). Take a yearly hay cut from 2027-06-01, with the season `05-01..07-31`, and closures from April 1 to August 15 in 2027 and 2028. A plan through 2029 cuts on 2029-05-01. If the closure comes every year, the job can never be done, and nothing says so.
+11. **With `min_gap` equal to the interval, working days alone can drop whole years of visits** (README.md gives the rule). Unlike in 6, nobody is late. A fixed `1 year` inspection from Saturday 2028-03-04, with `Mon..Fri` and a gap of 365, is first made on 2030-03-04. Fixed mowing every `8 days` from 2027-03-01, with `Mon` and a gap of 8, is done every 56 days, though every 14 would keep the gap.
+12. **`--from` hides overdue work** (README.md says that it hides earlier visits). A yearly inspection that was due on 2026-06-01 and never done is planned for today, so `--from 2027-03-02` prints just `No visits.` Someone who only ever prints next week's sheet will never see it.
+13. **A slip in a fixed rule's season or first year can empty its calendar without the four-year warning.** `01-03..01-10`, meant as 1 March to 1 October, gives `No visits.` for the rest of 2027, since a later date falls in that week of January. So does a `first` of 2072-03-01.
+14. **A `site` column in the days-off file is ignored** (README.md says so of other columns). `Pond,2027-03-01,2027-03-05` also puts off Meadow's visit, and the closures file, given as `--days-off`, shuts every site.
+15. **A library user who writes rules to CSV loses `work_days` and `min_gap`.** `write_record` leaves both out, so `Mon..Fri` and 5 come back as every day and 1. README.md mentions only the reading.
+16. **A line break or a tab in a name prints as `�`.** A spreadsheet cell with `North` and `Meadow` on two lines matches `North Meadow`, but the crew's sheet says `North�Meadow`, and `--only` refuses that spelling.
