@@ -724,6 +724,65 @@ test "a crew is still warned of a closure that may be its own, misspelled" with 
   })
 }
 
+const rules_header = "site,task,work,repeat,interval,first,season\n"
+const meadow_paths = "Meadow,Paths,mowing,fixed,2 weeks,2027-03-01,03-01..10-31\n"
+const spring = "rules done closures --today 2027-03-01 --through 2027-04-15"
+
+// Runs a scene in which the paths are mown fortnightly, and the meadow closes for nesting.
+fn with_meadow(scene: fn()) {
+  scenarios.run(main, autostart: false, () => {
+    write_file("rules", rules_header + meadow_paths)
+    write_file("done", "site,task,date\n")
+    write_file("closures", "site,bars,first,last\nMeadow,all,2027-03-10,2027-04-05\n")
+    write_file("sites", "site\nMeadow\n")
+    scene()
+  })
+}
+
+fn refused_for_line_break(file: Str, line: Int) -> CommandResult {
+  refused("{file}: a cell has a line break, on line {line} (look for a stray quote or ditto mark)")
+}
+
+test "ditto marks can't hide a closure" with scenarios {
+  closures = """
+    site,bars,first,last,note
+    Meadow,all,2026-03-10,2026-04-05,"
+    Meadow,all,2027-03-10,2027-04-05,"
+
+    """
+
+  with_meadow(() => {
+    write_file("closures", closures)
+    expect run_command("{spring}{each("", " --sites sites")}")
+      == refused_for_line_break("closures", 2)
+  })
+}
+
+test "a note on two lines is refused" with scenarios {
+  with_meadow(() => {
+    write_file("done", "site,task,date,note\r\nMeadow,Paths,2027-03-01,\"wet\r\nby the gate\"\r\n")
+    expect run_command(spring) == refused_for_line_break("done", 2)
+  })
+}
+
+test "quoted commas, doubled quotes, blank lines and CR LF line ends are read" with scenarios {
+  closures = "site,bars,first,last,note\r\n"
+    + "Meadow,all,2026-03-10,2026-04-05,\"larks, by the gate\"\r\n\r\n"
+    + "Meadow,all,2027-03-10,2027-04-05,\"\"\"\"\r\n"
+
+  stdout = """
+    Mon 2027-03-01  Meadow  Paths  mowing
+    Tue 2027-04-06  Meadow  Paths  mowing  replaces 2027-03-15, 2027-03-29
+    Mon 2027-04-12  Meadow  Paths  mowing
+
+    """
+
+  with_meadow(() => {
+    write_file("closures", closures)
+    expect run_command(spring) == CommandResult { stdout }
+  })
+}
+
 test "dates that are out of order are refused" with scenarios {
   with_demo(() => {
     expect run_command("{march} --from 2027-03-21")
