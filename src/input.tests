@@ -1,4 +1,5 @@
 import ./recurrence/examples { closed, completed, mowing, name_of, work_days_of }
+import ./sheets { FileKind, LineEnd, Note }
 
 const rules_header = "site,task,work,repeat,interval,first,season\n"
 
@@ -73,6 +74,31 @@ test "a file that could hide a closure or cut one short is refused" {
     == "two columns have the same name, on line 1"
   expect closures_error("{header},note\r{row},owl").starts_with("a CR isn't followed by an LF")
   expect closures_error(row).contains("no column")
+}
+
+fn count_records(kind: FileKind, text: Str) -> Int {
+  match kind {
+    :rules => read_rules(text).size
+    :done => read_completions(text).size
+    :closures => read_closures(text).size
+    :sites => read_sites(text).size
+    :off => read_holidays(text).size
+  }
+}
+
+test "whatever the notes say, a file is read row for row or not at all" (
+  kind: FileKind,
+  notes: List<(Note, LineEnd)>,
+) {
+  var text = "{kind.header}\n"
+  for at, (note, end) in notes { text += "{kind.row(at)}{note.typed}{end.typed}" }
+
+  count = count_records(kind, text) catch _ {
+    expect notes.any(((note, _)) => not note.is_whole)
+    return
+  }
+
+  expect count == notes.size
 }
 
 test "rules with no season column aren't taken to run all year" {

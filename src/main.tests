@@ -3,6 +3,7 @@ import server/scenarios { CommandResult, run_command, start_command, write_file 
 import ./estate { Day, Estate, RuleRow, Site, SiteRow, SiteRows, Spelling, sites_file }
 import ./recurrence/examples { date }
 import ./recurrence/model { advance, is_in_season, on, out_of_season_from, settles, weekday }
+import ./sheets { FileKind, LineEnd }
 
 const demo_rules: [u8] = embed "../demo/rules.csv"
 const demo_done: [u8] = embed "../demo/done.csv"
@@ -762,6 +763,37 @@ test "a note on two lines is refused" with scenarios {
   with_meadow(() => {
     write_file("done", "site,task,date,note\r\nMeadow,Paths,2027-03-01,\"wet\r\nby the gate\"\r\n")
     expect run_command(spring) == refused_for_line_break("done", 2)
+  })
+}
+
+test "a line break in any cell of any file is refused, with the line where its row begins" (
+  kind: FileKind,
+  ends: List<LineEnd>,
+  row_choice: u8,
+  column_choice: u8,
+  is_leading: Bool,
+) with scenarios {
+  line_break = each("\n", "\r", "\r\n")
+  broken_row = Int(row_choice) % (ends.size + 1)  // Row 0 is the header.
+  var text = "", line = 0
+  for at in 0..=ends.size {
+    if at > 0 { text += ends[at - 1].typed }
+    row: Text = if at == 0 { kind.header } else { kind.row(at) }
+    var cells = row.split(',').map(cell => "{cell}")
+    if at == broken_row {
+      line = text.count("\n") + 1
+      edit cell = cells[Int(column_choice) % cells.size]
+      cell = if is_leading { "\"{line_break}{cell}\"" } else { "\"{cell}{line_break}\"" }
+    }
+
+    text += cells.join(",")
+  }
+
+  with_meadow(() => {
+    write_file("off", "first,last\n")
+    write_file(kind.name, text)
+    expect run_command("{spring} --sites sites --days-off off")
+      == refused_for_line_break(kind.name, line)
   })
 }
 
