@@ -20,6 +20,7 @@
 14. Working days, days off and `min_gap` make no difference to the warnings. A file, a command line or a program that doesn't give them needn't mention them.
 15. With `--only`, a chosen site has exactly the visits and waiting dates that it has in the whole calendar, and no other site's visit or waiting date is printed. Without it, every site's are.
 16. `--only` lets no bad file through: the files are checked whole, whichever sites are chosen.
+17. A calendar is printed only if every row of every file was read as a row of its own. So a file with a line break in any cell is refused.
 
 ## Other rules that a user would notice
 - If a site reopens after the season ends, the work waits for the first allowed day of a later season.

@@ -34,6 +34,8 @@ A fixed rule's dates outside its season are never due. If its next date and all 
 
 All the files are CSV with a header row, which is all that a file needs if it has nothing to list. Dates are YYYY-MM-DD.
 
+**No cell may have a line break (CR or LF),** even in a heading or an ignored column, since two ditto marks (`"`) would otherwise make one cell of all the rows between them. The command names the file and the line on which that row begins, prints no calendar and exits with 2. Quoted commas, doubled quotes, blank lines and CR LF line ends are fine.
+
 | File | Column | Holds |
 |-|-|-|
 | rules | `site`, `task` | Names. Each pair has one rule. |

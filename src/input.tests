@@ -101,6 +101,12 @@ test "whatever the notes say, a file is read row for row or not at all" (
   expect count == notes.size
 }
 
+test "a ditto mark that runs on into a quoted note is reported on its own line" {
+  row = "Meadow,all,2027-04-01,2027-04-30"
+  expect closures_error("site,bars,first,last,note\n{row},\"\n{row},\n{row},\"larks, owls\"")
+    .starts_with("a cell has a line break, on line 2 ")
+}
+
 test "rules with no season column aren't taken to run all year" {
   text = "site,task,work,repeat,interval,first\nMeadow,Paths,mowing,fixed,1 week,2027-03-01"
   expect read_rules(text) fails _

@@ -208,9 +208,9 @@ test "a closure covers a rule whose site only differs in how it was typed" with 
 
 test "a name can't erase its own warning from a terminal" with scenarios {
   with_demo(() => {
-    write_file("closures", "site,bars,first,last\n\"a\n\u{1b}[2K\",all,2027-03-01,2027-03-31\n")
+    write_file("closures", "site,bars,first,last\n\"a\u{b}\u{1b}[2K\",all,2027-03-01,2027-03-31\n")
     expect run_command(march).stderr
-      == "seasonal: warning: a\\x0a\\x1b[2K has a closure, but no rule names that site\n"
+      == "seasonal: warning: a\\x0b\\x1b[2K has a closure, but no rule names that site\n"
   })
 }
 
@@ -333,9 +333,9 @@ test "a list that can't be read, has no site column or has a blank name is refus
 
 test "an unlisted name can't erase its refusal from a terminal" with scenarios {
   with_demo(() => {
-    write_two_rules("North Meadow", "\"a\n\u{1b}[2K\"")
+    write_two_rules("North Meadow", "\"a\u{b}\u{1b}[2K\"")
     expect run_command("{april} --sites sites")
-      == refused("rules: a\\x0a\\x1b[2K isn't in the list of sites")
+      == refused("rules: a\\x0b\\x1b[2K isn't in the list of sites")
   })
 }
 
