@@ -815,6 +815,39 @@ test "quoted commas, doubled quotes, blank lines and CR LF line ends are read" w
   })
 }
 
+test "next week's sheet has the hedge cut that was never done" with scenarios {
+  with_meadow(() => {
+    write_file("rules", "{rules_header}Meadow,Hedge,mowing,after_done,6 months,2026-12-01,all year")
+    expect run_command(
+      "rules done closures --today 2027-02-26 --from 2027-03-01 --through 2027-03-07"
+    ) == CommandResult { stdout: "Fri 2027-02-26  Meadow  Hedge  mowing  replaces 2026-12-01\n" }
+  })
+}
+
+test "--from keeps a crew's overdue visits, and hides its other early ones" with scenarios {
+  others = """
+    Meadow,Hedge,mowing,after_done,6 months,2026-12-01,all year
+    Meadow,Gates,inspection,fixed,1 week,2027-02-22,all year
+    Pond,Sluice,inspection,fixed,1 year,2026-06-01,all year
+    """
+
+  stdout = """
+    Mon 2027-03-01  Meadow  Gates  inspection  regular visit, also replaces 2027-02-22
+    Wed 2027-03-03  Meadow  Hedge  mowing      replaces 2026-12-01
+    Mon 2027-03-15  Meadow  Paths  mowing
+    Mon 2027-03-15  Meadow  Gates  inspection
+
+    """
+
+  with_meadow(() => {
+    write_file("rules", rules_header + meadow_paths + others)
+    write_file("closures", "site,bars,first,last\nMeadow,mowing,2027-03-01,2027-03-02\n")
+    expect run_command(
+      "rules done closures --today 2027-03-01 --from 2027-03-15 --through 2027-03-21 --only Meadow"
+    ) == CommandResult { stdout }
+  })
+}
+
 test "dates that are out of order are refused" with scenarios {
   with_demo(() => {
     expect run_command("{march} --from 2027-03-21")
