@@ -66,10 +66,12 @@ fn prepare_output(options: Options) -> Output {
     }
   }
 
-  // What's laid out is the whole estate's calendar, cut down to the chosen sites.
-  claim before report.render(sheet, _) {
-    any Records.calendar(planned, _, _) returned whole {
+  // What's laid out is the whole estate's calendar, cut down to the chosen sites. Work counts as
+  // overdue by the day that it was planned from.
+  claim before report.render(sheet, sheet_today, _) {
+    any Records.calendar(planned, planned_today, _) returned whole {
       choice.is_cut_from(sheet, whole, options.only)
+        and sheet_today == planned_today
         and every name in options.only { has_site(planned.rules, name) }
     }
   }
@@ -110,7 +112,7 @@ fn prepare_output(options: Options) -> Output {
 
   Output {
     warnings: choice.warnings_for(options.only, warnings.find(records, today)),
-    calendar: report.render(choice.calendar_for(options.only, calendar), from),
+    calendar: report.render(choice.calendar_for(options.only, calendar), today, from),
   }
 }
 

@@ -1198,6 +1198,22 @@ test "a crew's sheet is the whole calendar, cut down to its sites" (
   })
 }
 
+test "whatever --from is, each overdue date of a chosen site is printed" (
+  estate: Estate,
+  choice: SiteRows,
+) with scenarios {
+  chosen = choice.filter(row => estate.rules().any(rule => rule.site == row.site))
+  scenarios.run(main, autostart: false, () => {
+    sheet = run_command("{set_up(estate, estate.from())}{only_options(chosen)}").stdout
+    for rule in estate.rules() {
+      if not chosen.is_empty() and chosen.all(row => row.site != rule.site) { continue }
+      printed = lines_of(rule, sheet).flat_map(line => line.due_dates)
+      expect printed.filter(due => due < estate.today())
+        == dates_due(estate, rule, []).filter(due => due < estate.today())
+    }
+  })
+}
+
 test "a choice is refused just if no rule is at one of its sites" (estate: Estate, chosen: SiteRows)
     with scenarios {
   var stderr = ""

@@ -2,15 +2,14 @@
 import time { Date }
 import unicode
 import zone
-import ./recurrence/calendar { Calendar }
+import ./recurrence/calendar { Calendar, Entry }
 import ./recurrence/rule { Rule }
 import ./recurrence/schedule { Visit }
 
 // Lists the visits on or after `from`, and then the work that is still waiting at the end.
-pub fn render(calendar: Calendar, from: Date) -> Text {
+pub fn render(calendar: Calendar, today: Date, from: Date) -> Text {
   var visits = List<List<Text>>()
-  for entry in calendar.entries() {
-    if entry.visit.date < from { continue }
+  for entry in shown_entries(calendar, today, from) {
     day = zone.format("%a %F", entry.visit.date.start_of_day())
     visits.push([day] + task_cells(entry.rule) + note_cells(entry.visit))
   }
@@ -28,6 +27,19 @@ pub fn render(calendar: Calendar, from: Date) -> Text {
   }
 
   text
+}
+
+fn shown_entries(calendar: Calendar, today: Date, from: Date) -> List<Entry> {
+  // Whatever `from` is, no overdue date is hidden.
+  claim every entry in calendar.entries() {
+    every due in entry.visit.due_dates {
+      if due < today { result.has(entry) }
+    }
+  }
+
+  var entries = calendar.entries()
+  entries.retain(entry => entry.visit.date >= from)
+  entries
 }
 
 fn task_cells(rule: Rule) -> List<Text> { ["{rule.site}", "{rule.task}", "{rule.work}"] }

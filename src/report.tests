@@ -2,7 +2,8 @@ import ./recurrence/calendar { Records }
 import ./recurrence/examples { closed, date, mowing, name_of }
 
 fn rendered(records: Records, from: Str, through: Str) -> Text {
-  render(records.calendar(date("2027-03-01"), date(through)), date(from))
+  today = date("2027-03-01")
+  render(records.calendar(today, date(through)), today, date(from))
 }
 
 fn meadow() -> Records {
