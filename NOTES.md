@@ -21,6 +21,7 @@
 15. With `--only`, a chosen site has exactly the visits and waiting dates that it has in the whole calendar, and no other site's visit or waiting date is printed. Without it, every site's are.
 16. `--only` lets no bad file through: the files are checked whole, whichever sites are chosen.
 17. A calendar is printed only if every row of every file was read as a row of its own. So a file with a line break in any cell is refused.
+18. Whatever `--from` is, each overdue date of a chosen site is printed, in a visit or as waiting.
 
 ## Other rules that a user would notice
 - If a site reopens after the season ends, the work waits for the first allowed day of a later season.
@@ -47,6 +48,7 @@
 - A closure that bars only work which its site doesn't have gives no warning.
 - Names match regardless of case, invisible characters, spaces at either end, the kind and number of spaces between words, and how an accent, a quote or a dash was typed. A name with nothing visible in it is blank.
 - Visits on the same day are in the order of their rules.
+- Before `--from`, only a visit that replaces a date before today is printed. That task's later visits are hidden as usual, and so is work that is only due today.
 - `--from` can't be before today, and `--through` can't be before the calendar's first day.
 - A `min_gap` of 5 may also be written as `5.0` or `+5`.
 - CSV columns can be in any order, and extra ones are ignored. A row whose cells are all empty is skipped, so in the list of sites it isn't a blank name.

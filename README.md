@@ -30,7 +30,7 @@ A fixed rule's dates outside its season are never due. If its next date and all 
 
     seasonal: warning: Trees at North Meadow has no date in season in the four years from 2027-02-15
 
-`--today` is the local date unless you give it, and `--from DATE` hides earlier visits. The exit code is 0 for a calendar, 2 for a bad option or file, and 3 if the calendar or a warning couldn't be written.
+`--today` is the local date unless you give it. `--from DATE` hides earlier visits, but never overdue work: a visit that replaces a date before today is still printed, on its own day. The exit code is 0 for a calendar, 2 for a bad option or file, and 3 if the calendar or a warning couldn't be written.
 
 All the files are CSV with a header row, which is all that a file needs if it has nothing to list. Dates are YYYY-MM-DD.
 
@@ -165,7 +165,9 @@ These hold for every calendar from `Records.calendar` and every schedule from `p
 - A name is refused as matching nothing if and only if no rule is at that site.
 - The filter on warnings keeps, in their order, just those that name a chosen site and those about a closure whose site has no rule. The command has that last kind to print whichever sites are chosen.
 
-The exact statements are in src/main.stet, in src/choice.stet and in src/recurrence: guarantees.stet, steadiness.stet, calendar.stet, end_to_end.stet, warnings.stet and sites.stet.
+**Overdue work.** The visits that are chosen for printing are, in their usual order, just those on or after `--from` and those that replace a date before today.
+
+The exact statements are in src/main.stet, src/choice.stet, src/report.stet and in src/recurrence: guarantees.stet, steadiness.stet, calendar.stet, end_to_end.stet, warnings.stet and sites.stet.
 
 ### Where the proofs stop
 
@@ -173,7 +175,7 @@ They begin once the files have been read, and end before anything is printed. Th
 
 - Which spellings count as the same name.
 - Reading the files and the options, finding today's date, and passing those to the library.
-- The printed calendar, including `--from`, the columns' widths, the words "regular visit" and the waiting list.
+- The printed calendar, including the columns' widths, the words "regular visit" and the waiting list.
 - The wording, order and printing of the warnings and refusals, and the exit codes.
 - That a rule with no date in season is reported just once.
 - That the command prints just the warnings that the `--only` filter keeps, and that a blank `--only` is refused.
@@ -181,6 +183,6 @@ They begin once the files have been read, and end before anything is printed. Th
 
 **To all of these rules, a misspelled site is another site.** A rule there escapes the real site's closures and is missing from its crew's sheet, and a closure there protects nothing. A list of sites catches both, unless the mistake is itself a listed name. It doesn't catch a misspelled completion, which settles nothing, and whose warning `--only` hides.
 
-The tests run the whole command on generated files, with up to six tasks, names spelled in five ways, working days, gaps, `--days-off`, `--from`, `--sites` and `--only`. They check that printed visits are on allowed days, keep their gap and are steady, that each due date is printed once unless it was settled or `--from` hides its visit, that a crew's lines are the same as in the whole calendar, and that the calendar, the warnings and the unlisted sites match a separate model. Single plans, and the warning about a rule's season, are compared with that model over longer spans.
+The tests run the whole command on generated files, with up to six tasks, names spelled in five ways, working days, gaps, `--days-off`, `--from`, `--sites` and `--only`. They check that printed visits are on allowed days, keep their gap and are steady, that each due date is printed once unless it was settled or `--from` hides its visit, that each overdue date is printed whatever `--from` is, that a crew's lines are the same as in the whole calendar, and that the calendar, the warnings and the unlisted sites match a separate model. Single plans, and the warning about a rule's season, are compared with that model over longer spans.
 
 These are checked at run time, as a value is read or made: a closure or a holiday can't end before it begins, an interval is at least one day, `min_gap` is from 1 up to the interval, a week has a working day, and a season's ends are real days of the year.

@@ -24,7 +24,7 @@ data Options {
   days_off: cli.File?,  // CSV with first,last; nobody works on these days, at any site
   through: Date,        // the calendar's last day
   today: Date?,         // plan as if it were this day; earlier work that isn't done is overdue
-  from: Date?,          // hide the visits before this day
+  from: Date?,          // hide the visits before this day, unless they do overdue work
   only: List<Name>,     // print this site's work, and leave out the sites that aren't chosen
 }
 

@@ -977,8 +977,9 @@ test "no printed visit is in a closure, however the site is spelled" (estate: Es
   })
 }
 
-test "each due date is printed once, and --from hides only the visits before it" (estate: Estate)
-    with scenarios {
+test "each due date is printed once, and --from hides only earlier visits that aren't overdue" (
+  estate: Estate,
+) with scenarios {
   scenarios.run(main, autostart: false, () => {
     whole = run_on(estate, none).stdout
     shortened = run_on(estate, estate.from()).stdout
@@ -986,8 +987,10 @@ test "each due date is printed once, and --from hides only the visits before it"
       lines = lines_of(rule, whole)
       expect lines.flat_map(line => line.due_dates)
         == dates_due(estate, rule, lines.filter_map(line => line.date))
-      expect lines_of(rule, shortened)
-        == lines.filter(line => not (line.date is some(day) and day < estate.from()))
+      expect lines_of(rule, shortened) == lines.filter(line => {
+        is_early = line.date is some(day) and day < estate.from()
+        not is_early or line.due_dates[0] < estate.today()
+      })
     }
   })
 }
@@ -1051,11 +1054,12 @@ fn expected_rows(estate: Estate) -> List<List<Text>> {
   plans = estate.rules().map(rule => (rule, estate.modeled(rule)))
 
   var rows = List<List<Text>>()
-  for day in estate.from().through(estate.through()) {
+  for day in estate.today().through(estate.through()) {
     for (rule, schedule) in plans {
       visit = schedule.visits.first_where(visit => visit.date == day) else continue
-      var row = ["{weekdays[time.days_between(on(0), day) % 7]} {day}"] + rule.printed_cells()
       missed = visit.due_dates.filter(due => due < day)
+      if day < estate.from() and missed.all(due => due >= estate.today()) { continue }
+      var row = ["{weekdays[time.days_between(on(0), day) % 7]} {day}"] + rule.printed_cells()
       if missed.size == visit.due_dates.size {
         row.push("replaces {joined(missed)}")
       } else if missed.size > 0 {

@@ -6,7 +6,8 @@ import ./recurrence/calendar { Calendar, Entry }
 import ./recurrence/rule { Rule }
 import ./recurrence/schedule { Visit }
 
-// Lists the visits on or after `from`, and then the work that is still waiting at the end.
+// Lists the visits on or after `from` and any earlier ones that do overdue work, and then the work
+// that is still waiting at the end.
 pub fn render(calendar: Calendar, today: Date, from: Date) -> Text {
   var visits = List<List<Text>>()
   for entry in shown_entries(calendar, today, from) {
@@ -37,8 +38,12 @@ fn shown_entries(calendar: Calendar, today: Date, from: Date) -> List<Entry> {
     }
   }
 
+  claim result == calendar.entries().filter(entry => {
+    entry.visit.date >= from or any due in entry.visit.due_dates { due < today }
+  })
+
   var entries = calendar.entries()
-  entries.retain(entry => entry.visit.date >= from)
+  entries.retain(entry => entry.visit.date >= from or entry.visit.due_dates.any(due => due < today))
   entries
 }
 
