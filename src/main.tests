@@ -848,6 +848,37 @@ test "--from keeps a crew's overdue visits, and hides its other early ones" with
   })
 }
 
+test "two files of days off add up, in either order" with scenarios {
+  stdout = """
+    Wed 2027-03-03  Meadow  Paths  mowing  replaces 2027-03-01
+    Tue 2027-04-06  Meadow  Paths  mowing  replaces 2027-03-15, 2027-03-29
+    Wed 2027-04-14  Meadow  Paths  mowing  replaces 2027-04-12
+
+    """
+
+  with_meadow(() => {
+    write_file("a", "first,last\n2027-03-01,2027-03-02\n2027-04-13,2027-04-13\n")
+    write_file("b", "first,last\n2027-04-12,2027-04-12\n")
+    options = each("--days-off a --days-off b", "--days-off b --days-off a")
+    expect run_command("{spring} {options}") == CommandResult { stdout }
+  })
+}
+
+test "a missing file of days off is refused, even if a good one follows it" with scenarios {
+  with_meadow(() => {
+    write_file("b", "first,last\n2027-04-12,2027-04-12\n")
+    expect run_command("{spring} --days-off lost --days-off b")
+      == refused("lost: no such file or folder")
+  })
+}
+
+test "a repeated --sites or date still takes its last value" with scenarios {
+  with_meadow(() => {
+    expect run_command("{spring} --sites lost --sites sites --through 2027-03-01")
+      == CommandResult { stdout: "Mon 2027-03-01  Meadow  Paths  mowing\n" }
+  })
+}
+
 test "dates that are out of order are refused" with scenarios {
   with_demo(() => {
     expect run_command("{march} --from 2027-03-21")
