@@ -1157,6 +1157,47 @@ test "the whole calendar and its warnings match the model" (estate: Estate) with
   })
 }
 
+// Each holiday goes in the file that `shares` gives it. A file may have none, or be given twice.
+test "days off mean the same however they're shared among files" (
+  estate: Estate,
+  shares: [u8; 6],
+  repeated: u8,
+) with scenarios {
+  var files: List<Text> = ["first,last\n", "first,last\n", "first,last\n"]
+  for at, holiday in estate.holidays() {
+    files[Int(shares[at]) % 3] += "{holiday.first},{holiday.last}\n"
+  }
+
+  scenarios.run(main, autostart: false, () => {
+    var arguments = set_up(Estate { ..estate, holiday_rows: [] }, none)
+    for at, text in files {
+      write_file("off{at}", text)
+      arguments += " --days-off off{at}"
+    }
+
+    if repeated < 3 { arguments += " --days-off off{repeated}" }
+    expect run_command(arguments) == run_on(estate, none)
+  })
+}
+
+type DaysOffFile = good | missing | backwards | on_two_lines
+
+test "every file of days off is checked, and the first bad one is named" (files: List<DaysOffFile>)
+    with scenarios {
+  with_meadow(() => {
+    write_file("good", "first,last\n2026-12-25,2026-12-26\n")
+    write_file("backwards", "first,last\n2026-12-26,2026-12-25\n")
+    write_file("on_two_lines", "first,last\n2026-12-25,\"2026-12-26\n\"\n")
+    options = files.map(file => " --days-off {file.name}").join("")
+    expect run_command("{spring}{options}") == match files.first_where(file => file is not :good) {
+      none | some(:good) => run_command(spring)
+      some(:missing) => refused("missing: no such file or folder")
+      some(:backwards) => refused("backwards: the holiday ends before it begins, on line 2")
+      some(:on_two_lines) => refused_for_line_break("on_two_lines", 2)
+    }
+  })
+}
+
 // Has a line for each site in `rows` that isn't listed, as that file first spells it.
 fn expected_refusals(file: Str, rows: [SiteRow], listed: [SiteRow]) -> Text {
   var lines = ""
