@@ -2,6 +2,7 @@
 
 ## Open questions about the spec
 - Should `--only` hide the warning about a closure whose site has no rule? The ticket leaves out the warnings about other sites, but doesn't name this one, and rule 7 forbids hiding it. That site may be a chosen one, misspelled, and the crew would then mow during nesting with no warning. So every crew gets it, even if `--sites` lists that site.
+- Should a second `--sites` be refused, or add up? Only the last one is read, since the owner asked that repeating any option but `--days-off` work as it did. So the earlier list is a file that was given and not read, which is the one exception to rule 17.
 
 ## Rules that must always hold
 1. No visit lands inside a closure that applies to it, even when closures overlap or run back to back.
@@ -49,6 +50,7 @@
 - Names match regardless of case, invisible characters, spaces at either end, the kind and number of spaces between words, and how an accent, a quote or a dash was typed. A name with nothing visible in it is blank.
 - Visits on the same day are in the order of their rules.
 - Before `--from`, only a visit that replaces a date before today is printed. That task's later visits are hidden as usual, and so is work that is only due today.
+- `--days-off` and `--only` add up. If any other option is repeated, its last value is used.
 - `--from` can't be before today, and `--through` can't be before the calendar's first day.
 - A `min_gap` of 5 may also be written as `5.0` or `+5`.
 - CSV columns can be in any order, and extra ones are ignored. A row whose cells are all empty is skipped, so in the list of sites it isn't a blank name.

@@ -85,6 +85,8 @@ Still waiting for an open day in season:
 Mill Pond  Sluice  inspection  due 2027-04-20
 ```
 
+Give `--days-off` once for each file of holidays. They add up, in any order, and the first bad one is refused by name.
+
 A task's *allowed day* is one that is open, in season, among its working days and not a day off. Work that is due on any other day waits for the next allowed day, even if that is next season.
 
 `min_gap` changes only fixed rules. Monday to Friday is a gap of 4.

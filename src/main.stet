@@ -8,7 +8,7 @@ import zone
 import ./choice { UnmatchedNames }
 import ./input
 import ./recurrence/calendar { Records }
-import ./recurrence/days_off { DaysOff, no_days_off }
+import ./recurrence/days_off { DaysOff }
 import ./recurrence/name { Name }
 import ./recurrence/sites { UnlistedSites, are_all_listed, check_sites }
 import ./recurrence/warnings { Warning, has_site, warns_of_site }
@@ -18,14 +18,14 @@ import ./report
 data Options {
   // CSV with site,task,work,repeat,interval,first,season[,work_days,min_gap]
   rules: cli.File,
-  done: cli.File,       // CSV with site,task,date
-  closures: cli.File,   // CSV with site,bars,first,last
-  sites: cli.File?,     // CSV with site; refuse a rule or a closure at any other site
-  days_off: cli.File?,  // CSV with first,last; nobody works on these days, at any site
-  through: Date,        // the calendar's last day
-  today: Date?,         // plan as if it were this day; earlier work that isn't done is overdue
-  from: Date?,          // hide the visits before this day, unless they do overdue work
-  only: List<Name>,     // print this site's work, and leave out the sites that aren't chosen
+  done: cli.File,            // CSV with site,task,date
+  closures: cli.File,        // CSV with site,bars,first,last
+  sites: cli.File?,          // CSV with site; refuse a rule or a closure at any other site
+  days_off: List<cli.File>,  // CSV with first,last; days off at every site; files add up
+  through: Date,             // the calendar's last day
+  today: Date?,              // plan as if it were this day; earlier work that isn't done is overdue
+  from: Date?,               // hide the visits before this day, unless they do overdue work
+  only: List<Name>,          // print this site's work, and leave out the sites that aren't chosen
 }
 
 Options is cli.Cli {
@@ -48,9 +48,8 @@ fn load<T: Owned, E: Shown>(file: cli.File, parse: fn(Str) -> List<T> fails E) -
   parse(text) catch e { fail Refusal { message: "{file.text()}: {e}" } }
 }
 
-fn load_days_off(given: cli.File?) -> DaysOff {
-  file = given else return no_days_off
-  DaysOff.of(load(file, input.read_holidays))
+fn load_days_off(files: [cli.File]) -> DaysOff {
+  DaysOff.of(files.flat_map(file => load(file, input.read_holidays)))
 }
 
 fn local_today() -> Date {
