@@ -879,6 +879,53 @@ test "a repeated --sites or date still takes its last value" with scenarios {
   })
 }
 
+test "a closure is kept however its site's quotes and dashes were typed" with scenarios {
+  rules = ["St John's", "“Au”", "Fen—East"].map(site => meadow_paths.replace("Meadow", site))
+  closures = """
+    site,bars,first,last
+    St John´s,all,2027-03-10,2027-04-05
+    „Au“,all,2027-03-10,2027-04-05
+    Fen--East,all,2027-03-10,2027-04-05
+    """
+
+  stdout = """
+    Mon 2027-03-01  St John's  Paths  mowing
+    Mon 2027-03-01  “Au”       Paths  mowing
+    Mon 2027-03-01  Fen—East   Paths  mowing
+    Tue 2027-04-06  St John's  Paths  mowing  replaces 2027-03-15, 2027-03-29
+    Tue 2027-04-06  “Au”       Paths  mowing  replaces 2027-03-15, 2027-03-29
+    Tue 2027-04-06  Fen—East   Paths  mowing  replaces 2027-03-15, 2027-03-29
+
+    """
+
+  with_meadow(() => {
+    write_file("rules", rules_header + rules.join(""))
+    write_file("closures", closures)
+    write_file("sites", "site\nSt John`s\n«Au»\nFen-East\n")
+    expect run_command("rules done closures --today 2027-03-01 --through 2027-04-10 --sites sites")
+      == CommandResult { stdout }
+  })
+}
+
+test "--only takes any apostrophe, but a site with none is another site" with scenarios {
+  stdout = """
+    Mon 2027-03-01  St John's  Paths  mowing
+    Mon 2027-03-15  St John's  Paths  mowing
+    Mon 2027-03-29  St John's  Paths  mowing
+    Mon 2027-04-12  St John's  Paths  mowing
+
+    """
+
+  stderr = "seasonal: warning: St Johns has a closure, but no rule names that site\n"
+  with_meadow(() => {
+    write_file("rules", rules_header + meadow_paths.replace("Meadow", "St John's"))
+    write_file("closures", "site,bars,first,last\nSt Johns,all,2027-03-10,2027-04-05\n")
+    write_file("sites", "site\nSt John's\nSt Johns\n")
+    expect run_command("{spring} --sites sites --only 'st john′s'")
+      == CommandResult { stdout, stderr }
+  })
+}
+
 test "dates that are out of order are refused" with scenarios {
   with_demo(() => {
     expect run_command("{march} --from 2027-03-21")
