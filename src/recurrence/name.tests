@@ -23,7 +23,7 @@ fn chars_with(property: Str) -> List<Char> {
 }
 
 const spaces = chars_with("White_Space")
-const dashes = chars_with("Dash_Punctuation") + ['\u{2212}']
+const dashes = chars_with("Dash")
 
 const invisibles =
   chars_with("Default_Ignorable_Code_Point") + chars_with("Control").filter(c => not spaces.has(c))
@@ -53,8 +53,8 @@ fn Symbol.ways_to_type(self) -> List<Text> {
     :accented => ["\u{e9}", "\u{c9}", "e\u{301}", "E\u{301}"]
     :digit | :stop => [@plain]
     :gap => spaces.map(c => "{c}")
-    :apostrophe => ["'", "\u{2018}", "\u{2019}", "\u{2bc}"]
-    :quote => ["\"", "\u{201c}", "\u{201d}"]
+    :apostrophe => ["'", "‘", "’", "‚", "‛", "ʼ", "´", "`", "′", "‹", "›"]
+    :quote => ["\"", "“", "”", "„", "\u{201f}", "\u{2033}", "«", "»"]
     :dash => dashes.map(c => "{c}")
   }
 }
@@ -68,7 +68,7 @@ test "a name's key is what a reader sees, however it was typed" (strokes: List<S
     ways = stroke.symbol.ways_to_type()
     typed += ways[Int(stroke.way) % ways.size]
     if stroke.invisible is some(pick) { typed.push_char(invisibles[Int(pick) % invisibles.size]) }
-    seen += stroke.symbol.plain
+    if not (stroke.symbol is :dash and seen.ends_with("-")) { seen += stroke.symbol.plain }
   }
 
   if seen.is_blank() {
@@ -76,4 +76,38 @@ test "a name's key is what a reader sees, however it was typed" (strokes: List<S
   } else {
     expect name_of(typed).key == seen.words().list().join(" ")
   }
+}
+
+test "every way of typing a symbol is the same" {
+  symbol = each(Symbol.all)
+  for way in symbol.ways_to_type() { expect name_of("a{way}b").key == "a{symbol.plain}b" }
+}
+
+test "a run of dashes of any kinds is one dash" {
+  for first in dashes {
+    for second in dashes {
+      expect name_of("a{first}{second}\u{200b}{first}b").key == "a-b"
+    }
+  }
+}
+
+// Unicode counts a Greek oxia as an acute accent, for example, so it has to be an apostrophe too.
+test "characters that Unicode counts as the same never tell names apart" {
+  for code in 0..=0xffff {
+    c = Char.of(u32(code)) else continue
+    expect name_of("a{c}b").key == name_of(unicode.name_key("a{c}b")).key
+  }
+}
+
+test "a missing or different quote, a space beside a dash or a dotless i makes another name" {
+  (one, other) = each(
+    ("St John's", "St Johns"),
+    ("“Au”", "‘Au’"),
+    ("“Au”", "''Au''"),
+    ("Fen-East", "Fen - East"),
+    ("Fen--East", "Fen- -East"),
+    ("IŞIK", "Işık"),
+  )
+
+  expect name_of(one).key != name_of(other).key
 }
