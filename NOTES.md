@@ -47,7 +47,7 @@
 - With `--only`, a warning about a completion is printed only if the completion names a chosen site. So one whose site is misspelled is warned of only in the whole calendar.
 - Each `--only` name that no rule is at gets one line, as it was first typed, and in the options' order. Being in the list of sites, a closure or a completion isn't enough. No warnings are printed with those lines, and a fault in the files is reported in their place.
 - A closure that bars only work which its site doesn't have gives no warning.
-- Names match regardless of case, invisible characters, spaces at either end, the kind and number of spaces between words, and how an accent, a quote or a dash was typed. A name with nothing visible in it is blank.
+- Spaces at either end of a name don't count. A dash is any character that Unicode calls one, which takes in the minus signs. A name with nothing visible in it is blank.
 - Visits on the same day are in the order of their rules.
 - Before `--from`, only a visit that replaces a date before today is printed. That task's later visits are hidden as usual, and so is work that is only due today.
 - `--days-off` and `--only` add up. If any other option is repeated, its last value is used.

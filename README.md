@@ -55,6 +55,16 @@ All the files are CSV with a header row, which is all that a file needs if it ha
 
 Other columns are ignored, so **a misspelled `work_days` or `min_gap` heading has no effect**.
 
+### Names
+
+Names print as they were typed. They match regardless of case, invisible characters, the kind and number of spaces between words, and how an accent was typed. As for quotes and dashes:
+
+- These are one mark: `` ' ‘ ’ ‚ ‛ ʼ ´ ` ′ ‹ › ``
+- These are another: `" “ ” „ ‟ ″ « »`
+- A run of dashes, of any kind, counts as one dash.
+
+**A missing quote, a single quote for a double one, a space beside a dash, or the Turkish `ı` for `I` still makes another name.**
+
 ### Working days, days off and a least gap
 
 demo/crew-rules.csv has the same rules with the two optional columns, as in:

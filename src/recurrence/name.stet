@@ -10,10 +10,11 @@ pub type Name { spelling: Text, pub readonly key: Text }
 pub fn Name.of(text: Str) -> Name? {
   var visible = ""
   for c in text.chars {
-    if not is_invisible(c) { visible.push_char(plain_form(c)) }
+    if not is_invisible(c) { visible.push_char(c) }
   }
 
-  key = unicode.name_key(unicode.words(visible).join(" "))
+  // The marks come last, since `name_key` turns a few other characters into them.
+  key = with_plain_marks(unicode.name_key(unicode.words(visible).join(" ")))
   if key.is_empty() { return none }
   Name { spelling: unicode.trim(text), key }
 }
@@ -23,12 +24,29 @@ fn is_invisible(c: Char) -> Bool {
   unicode.is_default_ignorable(c) or (unicode.category(c) is :control and not c.is_space())
 }
 
-// Undoes what phones and word processors do to the keyboard's quotes and hyphen.
+// A run of dashes becomes one, since people type two hyphens for a long dash.
+fn with_plain_marks(text: Str) -> Text {
+  var plain = ""
+  for c in text.chars {
+    form = plain_form(c)
+    if not (form == '-' and plain.ends_with("-")) { plain.push_char(form) }
+  }
+
+  plain
+}
+
+// Undoes what phones, word processors and other keyboards do to the quotes and the hyphen.
 fn plain_form(c: Char) -> Char {
   match c {
-    '\u{2018}' | '\u{2019}' | '\u{2bc}' => '\''
-    '\u{201c}' | '\u{201d}' => '"'
-    '\u{2212}' => '-'  // This is the minus sign.
+    // Curly, low and angled quotes, and primes.
+    '\u{2018}'..='\u{201b}' | '\u{2039}' | '\u{203a}' | '\u{2032}' => '\''
+    '\u{201c}'..='\u{201f}' | '\u{ab}' | '\u{bb}' | '\u{2033}' => '"'
+
+    // The letter that looks like an apostrophe, and accents that were typed alone.
+    '\u{2bc}' | '\u{b4}' | '`' => '\''
+
+    // The swung dash and the minus signs are dashes too, but are in other categories.
+    '\u{2053}' | '\u{207b}' | '\u{208b}' | '\u{2212}' => '-'
     else => if unicode.category(c) is :dash_punctuation { '-' } else { c }
   }
 }
