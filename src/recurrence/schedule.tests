@@ -107,6 +107,14 @@ test "work that was done today isn't planned again" {
   expect planned(fortnightly(), [], "2027-03-29", "2027-03-15", date("2027-03-15")) == "03-29"
 }
 
+test "a last-done date after today is ignored, but today's counts" {
+  later = date(each("2027-04-01", "2027-03-02", "9999-12-31"))
+  today = date("2027-03-01")
+  rule = Rule { ..fortnightly(), repeat: each(Repeat.all), min_gap: each(1, 14) }
+  expect planned(rule, [], "2027-04-15", last_done: later) == "03-01 03-15 03-29 04-12"
+  expect planned(rule, [], "2027-04-15", last_done: today) == "03-15 03-29 04-12"
+}
+
 test "a schedule that ends before the first date is empty" {
   expect planned(each(fortnightly(), ten_days_after()), [], "2027-02-28", "2027-01-01") == ""
 }
