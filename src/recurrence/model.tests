@@ -2,7 +2,7 @@
 // `plan` walks through the days, the model lists the occurrences and then moves each one. The
 // warning about seasons has a model here too.
 import time { Date }
-import ./calendar { Records }
+import ./calendar { Completion, Records }
 import ./closure { Barred, Closure }
 import ./days_off { DaysOff, Holiday }
 import ./examples { closed, date, mowing, name_of }
@@ -133,12 +133,13 @@ fn join_close_visits(edit moves: List<(Date, Date)>, min_gap: Int) {
 
 pub fn model(
   rule: Rule,
-  done: Date?,
+  last_done: Date?,
   closures: [Closure],
   today: Date,
   through: Date,
   holidays: [Holiday] = [],
 ) -> Schedule {
+  done = if last_done is some(day) and day > today { none } else { last_done }
   var moves = List<(Date, Date)>()  // Each is a due date and the day that it moves to.
   match rule.repeat {
     :fixed => {
@@ -232,6 +233,20 @@ test "a plan matches the model" (
   through = on(today + days_ahead)
   expect plan(rule, last_done, closures, on(today), through, DaysOff.of(holidays))
     == model(rule, last_done, closures, on(today), through, holidays)
+}
+
+test "a task that is planned alone gets the schedule that the whole calendar gives it" (
+  sketch: RuleSketch,
+  spans: List<ClosureSketch>,
+  first: Offset,
+  done: Offset,
+  today: Offset,
+) {
+  rule = rule_from(sketch, on(first))
+  closures = spans.map(closure_from)
+  completions: List<Completion> = [Completion { site: rule.site, task: rule.task, date: on(done) }]
+  calendar = Records { rules: [rule], completions, closures }.calendar(on(today), on(600))
+  expect plan(rule, on(done), closures, on(today), on(600)) == calendar.tasks[0].schedule
 }
 
 test "dates wait in order when overlapping closures run past the calendar's end" {

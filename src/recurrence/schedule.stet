@@ -41,7 +41,12 @@ pub fn plan(
   through: Date,
   days_off: DaysOff = no_days_off,
 ) -> Schedule {
-  claim keeps_promises(result, rule, last_done, closures, days_off, today, through)
+  // Only work that has been done by today settles anything.
+  claim if last_done is some(day) and day <= today {
+    keeps_promises(result, rule, day, closures, days_off, today, through)
+  } else {
+    keeps_promises(result, rule, none, closures, days_off, today, through)
+  }
 
   var visits = List<Visit>(), waiting = List<Date>(), done = last_done, earliest = today
   start = last_done else rule.first
