@@ -142,7 +142,7 @@ easter = Holiday { first: in_2027(3, 26), last: in_2027(3, 29) }
 records = Records { rules: [Rule { ..paths, work_days, min_gap: 5 }], days_off: DaysOff.of([easter]) }
 ```
 
-`schedule.plan` takes the days off as an optional last argument. `csv.decode<Rule>` reads only the seven required columns, and `read_rules` in src/input.stet shows how to read the other two.
+`schedule.plan` takes the days off as an optional last argument, and treats a last-done date after today as none. `csv.decode<Rule>` reads only the seven required columns, and `read_rules` in src/input.stet shows how to read the other two.
 
 `calendar.tasks` has each task's own visits and its waiting dates, and `schedule.plan` plans a single task. Call `warnings.find` too, as the command does: it reports records that match no rule, such as a closure whose site is misspelled, and fixed rules with no date in season. If you have a list of sites, first call `sites.check_sites(records, listed)`. It fails with `UnlistedSites`, which has the rules' unlisted sites and the closures'.
 

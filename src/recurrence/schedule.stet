@@ -32,7 +32,7 @@ pub fn Visit.replaces(self) -> List<Date> {
 // Plans a task from `today` up to and including `through`, supposing that each visit is made on
 // its day. Work that is overdue, or due on a day that isn't allowed, piles up until a day when it
 // can be done, and one visit then clears it all. If that visit would be too close to the next, the
-// work waits for the next.
+// work waits for the next. A `last_done` after today counts as none.
 pub fn plan(
   rule: Rule,
   last_done: Date?,
@@ -48,10 +48,11 @@ pub fn plan(
     keeps_promises(result, rule, none, closures, days_off, today, through)
   }
 
-  var visits = List<Visit>(), waiting = List<Date>(), done = last_done, earliest = today
-  start = last_done else rule.first
+  latest = if last_done is some(day) and day <= today { last_done } else { none }
+  var visits = List<Visit>(), waiting = List<Date>(), done = latest, earliest = today
+  start = latest else rule.first
   for at, day in start.through(through) {
-    invariant done == done_after(visits, visits.size, last_done)
+    invariant done == done_after(visits, visits.size, latest)
     invariant every visit in visits {
       time.days_between(start, visit.date) < at and visit.date <= through
     }
@@ -67,7 +68,7 @@ pub fn plan(
     invariant are_allowed(visits, rule, closures, days_off, today)
     invariant are_prompt(visits, rule, closures, days_off, today)
     invariant are_distinct(visits)
-    invariant take_all_due(visits, rule, last_done, closures, days_off)
+    invariant take_all_due(visits, rule, latest, closures, days_off)
     invariant every i in 0..waiting.size {
       every j in 0..i { waiting[j] < waiting[i] }
     }
@@ -76,7 +77,7 @@ pub fn plan(
       waiting.has(other)
         == (time.days_between(start, other) < at
           and rule.is_due(other, done)
-          and not is_done_early(rule, closures, days_off, last_done, other))
+          and not is_done_early(rule, closures, days_off, latest, other))
     }
 
     invariant every due in waiting {
@@ -87,7 +88,7 @@ pub fn plan(
       }
     }
 
-    if rule.is_due(day, done) and not was_done_early(rule, closures, days_off, last_done, day) {
+    if rule.is_due(day, done) and not was_done_early(rule, closures, days_off, latest, day) {
       waiting.push(day)
     }
 
@@ -96,7 +97,7 @@ pub fn plan(
         earliest = due
       } else {
         // This step keeps the proof quick.
-        prove is_all_due(waiting, rule, last_done, closures, days_off, done, day)
+        prove is_all_due(waiting, rule, latest, closures, days_off, done, day)
         visits.push(Visit { date: day, due_dates: replace(edit waiting, []) })
         done = day
       }
