@@ -1,7 +1,6 @@
 # Notes
 
 ## Open questions about the spec
-- Should `--only` hide the warning about a closure whose site has no rule? The ticket leaves out the warnings about other sites, but doesn't name this one, and rule 7 forbids hiding it. That site may be a chosen one, misspelled, and the crew would then mow during nesting with no warning. So every crew gets it, even if `--sites` lists that site.
 - Should a second `--sites` be refused, or add up? Only the last one is read, since the owner asked that repeating any option but `--days-off` work as it did. So the earlier list is a file that was given and not read, which is the one exception to rule 17.
 
 ## Rules that must always hold
@@ -11,7 +10,7 @@
 4. A task never has two visits on one day. What was missed merges into one visit, which is also the regular visit if one falls on reopening day.
 5. Deferral never shifts a fixed rule's later dates, and a regular visit never moves.
 6. A rule that counts from the last visit is next due one interval after the job was done, so finishing late shifts what follows.
-7. A closure whose site matches no rule is never ignored in silence, whichever sites `--only` chooses.
+7. A closure whose site matches no rule is never ignored in silence. Every crew is warned of it, whichever sites `--only` chooses, and even if `--sites` lists that site.
 8. With a list of sites, a calendar is printed only if the site of every rule and closure is on it.
 9. A list that has all of those sites changes nothing in the calendar or the warnings.
 10. A fixed rule is warned of if and only if its first date on or after today is out of season, and so are all of its dates in the 1,461 days after that one. With `--only`, its site must also be chosen.
