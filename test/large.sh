@@ -39,6 +39,21 @@ cmp out chosen
 [ "$(wc -l < chosen)" -eq 110 ]
 grep -E ' s(10|99) ' out | sed 's/    t/  t/' | cmp - chosen
 
+# Planned from June, every task is overdue, and a sheet from October still has its catch-up.
+"$PROGRAM" rules.csv done.csv closures.csv --today 2027-06-01 --from 2027-10-20 \
+  --through 2027-12-31 > out
+awk '{ count[$2]++ } END { for (day in count) print day, count[day] }' out | sort > counts
+printf '2027-08-01 50000\n2027-10-25 50000\n' | diff - counts
+
+# Ditto marks are found at the end of half a million completions.
+sed '1s/$/,note/; 2,499999s/$/,"wet, late"/; 500000,$s/$/,"/' done.csv > dittos.csv
+code=0
+"$PROGRAM" rules.csv dittos.csv closures.csv --today 2027-01-01 --through 2027-12-31 > out 2> err \
+  || code=$?
+[ "$code" = 2 ]
+[ ! -s out ]
+grep -qF 'dittos.csv: a cell has a line break, on line 500000 ' err
+
 # With an empty list, each site is named once for each file.
 echo site > no-sites.csv
 code=0
@@ -67,6 +82,15 @@ awk '{ count[$2]++ } END { for (day in count) print day, count[day] }' out | sor
 for day in 03-02 03-16 03-30 08-17 08-31 09-14 09-28 10-12 10-26; do
   echo "2027-$day 50000"
 done | diff - counts
+
+# Those holidays mean the same in 121 files.
+awk 'NR > 1 {
+  if (NR % 1000 == 2) { close(file); file = "off-" NR ".csv"; print "first,last" > file }
+  print > file
+}' off.csv
+"$PROGRAM" crew.csv done.csv closures.csv $(printf ' --days-off=%s' off-*.csv) --today 2027-01-01 \
+  --through 2027-12-31 > shared
+cmp out shared
 
 # A daily task is closed on all but the last day that a date can name, so one visit replaces the
 # other 3,652,424 days.
