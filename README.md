@@ -177,7 +177,7 @@ These hold for every calendar from `Records.calendar` and every schedule from `p
 - A name is refused as matching nothing if and only if no rule is at that site.
 - The filter on warnings keeps, in their order, just those that name a chosen site and those about a closure whose site has no rule. The command has that last kind to print whichever sites are chosen.
 
-**Overdue work.** The visits that are chosen for printing are, in their usual order, just those on or after `--from` and those that replace a date before today.
+**Overdue work.** The visits that are chosen for printing are, in their usual order, just those on or after `--from` and those that replace a date before today. Passing `--from` to that choice, and printing what it chose, are only tested.
 
 The exact statements are in src/main.stet, src/choice.stet, src/report.stet and in src/recurrence: guarantees.stet, steadiness.stet, calendar.stet, end_to_end.stet, warnings.stet and sites.stet.
 
@@ -186,7 +186,7 @@ The exact statements are in src/main.stet, src/choice.stet, src/report.stet and 
 They begin once the files have been read, and end before anything is printed. They rely on the standard library's claims about dates and sorting. So these are only tested:
 
 - Which spellings count as the same name.
-- Reading the files and the options, finding today's date, and passing those to the library.
+- Reading the files and the options, finding today's date, and passing those to the library. That includes refusing a line break in a cell, and adding up the files of days off.
 - The printed calendar, including the columns' widths, the words "regular visit" and the waiting list.
 - The wording, order and printing of the warnings and refusals, and the exit codes.
 - That a rule with no date in season is reported just once.
