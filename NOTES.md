@@ -1,27 +1,18 @@
 # Notes
 
-## Open questions about the spec
-- Should a second `--sites` be refused, or add up? Only the last one is read, since the owner asked that repeating any option but `--days-off` work as it did. So the earlier list is a file that was given and not read, which is the one exception to rule 17.
-
 ## Rules that must always hold
-1. No visit lands inside a closure that applies to it, even when closures overlap or run back to back.
+1. Every visit is on an allowed day for its task: one that is in season, among its working days, not a day off and not inside a closure that applies to it, even when closures overlap or run back to back.
 2. Work waits no longer than it must: it is done on the first allowed day from its due date on, and not before today. But if that is fewer than `min_gap` days before the visit that a fixed rule's next date would get, it joins that visit, which may join its own next in turn.
-3. No due date is lost or counted twice. Each that no completion has settled is in one visit, which records the dates it replaces, or is listed as still waiting.
-4. A task never has two visits on one day. What was missed merges into one visit, which is also the regular visit if one falls on reopening day.
+3. No due date is lost or counted twice. Each that no completion has settled is in one visit, which records the dates it replaces, or is listed as still waiting. Whatever `--from` is, each overdue date of a chosen site is printed.
+4. No visit is fewer than `min_gap` days after the task's previous visit, or after its latest completion up to today, so a task never has two visits on one day. What was missed merges into one visit, which is also the regular visit if one falls on reopening day.
 5. Deferral never shifts a fixed rule's later dates, and a regular visit never moves.
 6. A rule that counts from the last visit is next due one interval after the job was done, so finishing late shifts what follows.
-7. A closure whose site matches no rule is never ignored in silence. Every crew is warned of it, whichever sites `--only` chooses, and even if `--sites` lists that site.
-8. With a list of sites, a calendar is printed only if the site of every rule and closure is on it.
-9. A list that has all of those sites changes nothing in the calendar or the warnings.
-10. A fixed rule is warned of if and only if its first date on or after today is out of season, and so are all of its dates in the 1,461 days after that one. With `--only`, its site must also be chosen.
-11. Every visit is on an allowed day for its task: one that is open, in season, among its working days and not a day off.
-12. No visit is fewer than `min_gap` days after the task's previous visit, or after its latest completion up to today.
-13. The calendar is steady. A later `--through` changes no visit already shown. If a visit is recorded as done on its day, a plan from that day has the same later visits for that task.
-14. Working days, days off and `min_gap` make no difference to the warnings. A file, a command line or a program that doesn't give them needn't mention them.
-15. With `--only`, a chosen site has exactly the visits and waiting dates that it has in the whole calendar, and no other site's visit or waiting date is printed. Without it, every site's are.
-16. `--only` lets no bad file through: the files are checked whole, whichever sites are chosen.
-17. A calendar is printed only if every row of every file was read as a row of its own. So a file with a line break in any cell is refused.
-18. Whatever `--from` is, each overdue date of a chosen site is printed, in a visit or as waiting.
+7. The calendar is steady. A later `--through` changes no visit already shown. If a visit is recorded as done on its day, a plan from that day has the same later visits for that task.
+8. A closure whose site matches no rule is never ignored in silence. Every crew is warned of it, whichever sites `--only` chooses, and even if `--sites` lists that site.
+9. A fixed rule is warned of if and only if its first date on or after today is out of season, and so are all of its dates in the 1,461 days after that one. With `--only`, its site must also be chosen. Working days, days off and `min_gap` make no difference to this warning or any other.
+10. With a list of sites, a calendar is printed only if the site of every rule and closure is on it. A list that has them all changes nothing in the calendar or the warnings.
+11. With `--only`, a chosen site has exactly the visits and waiting dates that it has in the whole calendar, and no other site's are printed. Without it, every site's are. The files are checked whole, whichever sites are chosen.
+12. A calendar is printed only if every row of every file that is used was read as a row of its own. So a file with a line break in any cell is refused.
 
 ## Other rules that a user would notice
 - If a site reopens after the season ends, the work waits for the first allowed day of a later season.
@@ -49,7 +40,7 @@
 - Spaces at either end of a name don't count. A dash is any character that Unicode calls one, which takes in the minus signs. A name with nothing visible in it is blank.
 - Visits on the same day are in the order of their rules.
 - Before `--from`, only a visit that replaces a date before today is printed. That task's later visits are hidden as usual, and so is work that is only due today.
-- `--days-off` and `--only` add up. If any other option is repeated, its last value is used.
+- `--days-off` and `--only` add up. If any other option is repeated, its last value is used, so an earlier `--sites` file isn't read.
 - `--from` can't be before today, and `--through` can't be before the calendar's first day.
 - A `min_gap` of 5 may also be written as `5.0` or `+5`.
 - CSV columns can be in any order, and extra ones are ignored. A row whose cells are all empty is skipped, so in the list of sites it isn't a blank name.
