@@ -1,8 +1,11 @@
 // These tests run the real main on a simulated machine.
 import server/scenarios { CommandResult, run_command, start_command, write_file }
-import ./estate { Day, Estate, RuleRow, Site, SiteRow, SiteRows, Spelling, sites_file }
-import ./recurrence/examples { date }
-import ./recurrence/model { advance, is_in_season, on, out_of_season_from, settles, weekday }
+import ./command_tests/support/estate { Day, Estate, Site, SiteRow, SiteRows, Spelling, sites_file }
+import ./command_tests/support/expected {
+  dates_due, expected_refusals, expected_rows, expected_warnings,
+}
+import ./command_tests/support/printed { lines_of, printed_rows }
+import ./recurrence/model { on, weekday }
 import ./sheets { FileKind, LineEnd }
 
 const demo_rules: [u8] = embed "../demo/rules.csv"
@@ -990,56 +993,6 @@ fn run_on(estate: Estate, from: Date?) -> CommandResult {
   outcome
 }
 
-// Columns are at least two spaces apart, and no generated name has two spaces in a row.
-fn printed_rows(stdout: Str) -> List<List<Text>> {
-  stdout.lines().map(line => {
-    line.split_text("  ").filter(cell => not cell.is_blank()).map(cell => "{cell.trim()}")
-  })
-}
-
-// One task's line, as a reader takes it. A line with no date is in the waiting list.
-data PrintedLine { date: Date?, due_dates: List<Date> }
-
-fn lines_of(rule: RuleRow, stdout: Str) -> List<PrintedLine> {
-  names = rule.printed_cells()
-  var lines = List<PrintedLine>()
-  for row in printed_rows(stdout) {
-    if row.size == 4 and row[..3] == names {
-      lines.push(PrintedLine { date: none, due_dates: dates_in(row[3]) })
-    } else if row.size >= 4 and row[1..4] == names {
-      day = date(row[0].last_bytes(10))
-      note = if row.size == 5 { row[4] } else { "regular visit" }
-      var due_dates = dates_in(note)
-      if note.starts_with("regular visit") { due_dates.push(day) }
-      lines.push(PrintedLine { date: day, due_dates })
-    }
-  }
-
-  lines
-}
-
-fn dates_in(note: Str) -> List<Date> {
-  note.words().filter_map(word => Date.parse(word.trim_suffix(",")))
-}
-
-// Lists what falls due, given only the rule, the work that was done and the days of the visits.
-fn dates_due(estate: Estate, rule: RuleRow, visit_days: [Date]) -> List<Date> {
-  done = estate.last_done(rule)
-  (modeled, closures, holidays) = (rule.rule(), estate.modeled_closures(), estate.holidays())
-  dates = match rule.repeat {
-    :fixed => List
-      .filled_by(200, times => advance(on(rule.first), rule.interval(), times))
-      .filter(due => {
-        is_settled = done is some(day) and settles(modeled, closures, holidays, day, due)
-        is_in_season(rule.working_season(), due) and not is_settled
-      })
-    :after_done => [done.map(day => advance(day, rule.interval(), 1)) else on(rule.first)]
-      + visit_days.map(day => advance(day, rule.interval(), 1))
-  }
-
-  dates.filter(due => due <= estate.through())
-}
-
 test "no printed visit is in a closure, however the site is spelled" (estate: Estate)
     with scenarios {
   scenarios.run(main, autostart: false, () => {
@@ -1124,78 +1077,6 @@ test "recording a visit on its day leaves the task's later lines as they were" (
   })
 }
 
-fn joined(dates: [Date]) -> Text { dates.map(day => "{day}").join(", ") }
-
-// Goes through the days, and on each one through the rules, so nothing needs sorting.
-fn expected_rows(estate: Estate) -> List<List<Text>> {
-  weekdays = ["Wed", "Thu", "Fri", "Sat", "Sun", "Mon", "Tue"]  // Day 0 is a Wednesday.
-  plans = estate.rules().map(rule => (rule, estate.modeled(rule)))
-
-  var rows = List<List<Text>>()
-  for day in estate.today().through(estate.through()) {
-    for (rule, schedule) in plans {
-      visit = schedule.visits.first_where(visit => visit.date == day) else continue
-      missed = visit.due_dates.filter(due => due < day)
-      if day < estate.from() and missed.all(due => due >= estate.today()) { continue }
-      var row = ["{weekdays[time.days_between(on(0), day) % 7]} {day}"] + rule.printed_cells()
-      if missed.size == visit.due_dates.size {
-        row.push("replaces {joined(missed)}")
-      } else if missed.size > 0 {
-        row.push("regular visit, also replaces {joined(missed)}")
-      }
-
-      rows.push(row)
-    }
-  }
-
-  if rows.is_empty() { rows.push(["No visits."]) }
-  held_up = plans.filter(((_, schedule)) => not schedule.waiting.is_empty())
-  if not held_up.is_empty() {
-    rows.push([])
-    rows.push(["Still waiting for an open day in season:"])
-  }
-
-  for (rule, schedule) in held_up {
-    rows.push(rule.printed_cells() + ["due {joined(schedule.waiting)}"])
-  }
-
-  rows
-}
-
-fn expected_warnings(estate: Estate, shown: [Site] = Site.all) -> Text {
-  var warnings = List<Text>()
-  for at, row in estate.closures {
-    is_known = estate.rules().any(rule => rule.site == row.site)
-    if not is_known and estate.closures[..at].all(earlier => earlier.site != row.site) {
-      warnings.push("{row.site.spelled(row.spelling)} has a closure, but no rule names that site")
-    }
-  }
-
-  for at, row in estate.completions {
-    if not shown.has(row.site) { continue }
-    job = (row.site, row.task)
-    record = "{row.task.spelled(row.spelling)} at {row.site.spelled(row.spelling)}"
-    is_known = estate.rules().any(rule => (rule.site, rule.task) == job)
-    is_first = estate.completions[..at].all(earlier => (earlier.site, earlier.task) != job)
-    if not is_known and is_first {
-      warnings.push("{record} is recorded as done, but has no rule")
-    }
-
-    if on(row.day) > estate.today() {
-      warnings.push("{record} is recorded as done on {on(row.day)}, which is after today")
-    }
-  }
-
-  for row in estate.rules() {
-    if not shown.has(row.site) { continue }
-    from = out_of_season_from(row.rule(), estate.today()) else continue
-    job = "{row.task.spelled(row.spelling)} at {row.site.spelled(row.spelling)}"
-    warnings.push("{job} has no date in season in the four years from {from}")
-  }
-
-  warnings.map(warning => "seasonal: warning: {warning}\n").join("")
-}
-
 test "the whole calendar and its warnings match the model" (estate: Estate) with scenarios {
   scenarios.run(main, autostart: false, () => {
     outcome = run_on(estate, estate.hidden_days.map(_ => estate.from()))
@@ -1243,18 +1124,6 @@ test "every file of days off is checked, and the first bad one is named" (files:
       some(:on_two_lines) => refused_for_line_break("on_two_lines", 2)
     }
   })
-}
-
-// Has a line for each site in `rows` that isn't listed, as that file first spells it.
-fn expected_refusals(file: Str, rows: [SiteRow], listed: [SiteRow]) -> Text {
-  var lines = ""
-  for at, row in rows {
-    if (listed + rows[..at]).all(other => other.site != row.site) {
-      lines += "seasonal: {file}: {row.site.spelled(row.spelling)} isn't in the list of sites\n"
-    }
-  }
-
-  lines
 }
 
 test "a list of sites refuses each unlisted site, and otherwise changes nothing" (

@@ -1,15 +1,15 @@
 // Generated estates, for tests of the whole command. An estate knows its sites and tasks as cases,
 // and only spells them as it writes its files, so it doesn't rely on how the code matches names.
 import time { Date }
-import ./recurrence/closure { Barred, Closure }
-import ./recurrence/days_off { Holiday }
-import ./recurrence/examples { name_of, season_of }
-import ./recurrence/interval { Interval, Unit }
-import ./recurrence/model { GapChoice, model, on }
-import ./recurrence/rule { Repeat, Rule, Work }
-import ./recurrence/schedule { Schedule }
-import ./recurrence/season { Season }
-import ./recurrence/work_days { WorkDays, every_day }
+import /src/recurrence/closure { Barred, Closure }
+import /src/recurrence/days_off { Holiday }
+import /src/recurrence/examples { name_of, season_of }
+import /src/recurrence/interval { Interval, Unit }
+import /src/recurrence/model { GapChoice, model, on }
+import /src/recurrence/rule { Repeat, Rule, Work }
+import /src/recurrence/schedule { Schedule }
+import /src/recurrence/season { Season }
+import /src/recurrence/work_days { WorkDays, every_day }
 
 // There are few sites, tasks and days, so that records often meet. One site's name begins
 // another's.
