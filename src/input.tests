@@ -1,10 +1,8 @@
 import ./recurrence/examples { closed, completed, mowing, name_of, work_days_of }
-import ./sheets { FileKind, LineEnd, Note }
-
-const rules_header = "site,task,work,repeat,interval,first,season\n"
+import ./sheets { FileKind, LineEnd, Note, rules_header }
 
 fn rule_error(row: Str) -> Text {
-  _ = read_rules(rules_header + row) catch e { return "{e}" }
+  _ = read_rules("{rules_header}\n{row}") catch e { return "{e}" }
   "accepted"
 }
 
@@ -19,7 +17,7 @@ test "rules are read" {
     Meadow, Paths, mowing, after_done, 1 month, 2027-03-02, all year
     """
 
-  expect read_rules(rules_header + rows) == [
+  expect read_rules("{rules_header}\n{rows}") == [
     mowing(:fixed, "2 weeks", "2027-03-01", "03-01..10-31"),
     mowing(:after_done, "1 month", "2027-03-02"),
   ]
@@ -90,7 +88,7 @@ test "whatever the notes say, a file is read row for row or not at all" (
   kind: FileKind,
   notes: List<(Note, LineEnd)>,
 ) {
-  var text = "{kind.header}\n"
+  var text = "{kind.header()}\n"
   for at, (note, end) in notes { text += "{kind.row(at)}{note.typed}{end.typed}" }
 
   count = count_records(kind, text) catch _ {
@@ -115,13 +113,13 @@ test "rules with no season column aren't taken to run all year" {
 test "working days are read, and a blank cell means every day" {
   row = "Meadow,Paths,mowing,fixed,1 week,2027-03-01,all year"
   weekly = mowing(:fixed, "1 week", "2027-03-01")
-  expect read_rules("work_days,{rules_header} sat..MON ,{row}\n,,,,,,,\n ,{row}")
+  expect read_rules("work_days,{rules_header}\n sat..MON ,{row}\n,,,,,,,\n ,{row}")
     == [Rule { ..weekly, work_days: work_days_of("Mon Sat Sun") }, weekly]
 }
 
 fn gap_read(repeat: Str, interval: Str, cell: Str) -> Text {
   row = "{cell},A,Paths,mowing,{repeat},{interval},2027-03-01,all year"
-  rules = read_rules("min_gap,{rules_header}{row}") catch e { return "{e}" }
+  rules = read_rules("min_gap,{rules_header}\n{row}") catch e { return "{e}" }
   "{rules[0].min_gap}"
 }
 

@@ -4,7 +4,9 @@ import ./command_tests/support/estate { Day, Estate, Site, SiteRow, SiteRows, Sp
 import ./command_tests/support/expected {
   dates_due, expected_refusals, expected_rows, expected_warnings,
 }
+import ./command_tests/support/files { refused, refused_for_line_break }
 import ./command_tests/support/printed { lines_of, printed_rows }
+import ./command_tests/support/samples { april, march, march_visits, meadow_paths, spring }
 import ./recurrence/model { on, weekday }
 import ./sheets { FileKind, LineEnd }
 
@@ -12,14 +14,13 @@ const demo_rules: [u8] = embed "../demo/rules.csv"
 const demo_done: [u8] = embed "../demo/done.csv"
 const demo_closures: [u8] = embed "../demo/closures.csv"
 const demo_sites: [u8] = embed "../demo/sites.csv"
-const demo_crew_rules: [u8] = embed "../demo/crew-rules.csv"
-const demo_days_off: [u8] = embed "../demo/days-off.csv"
-const march = "rules done closures --today 2027-03-10 --through 2027-03-20"
-const march_visits = """
-  Mon 2027-03-15  North Meadow  Path edges  mowing
-  Mon 2027-03-15  North Meadow  Fences      inspection
 
-  """
+// Runs the real main once, on a new simulated machine that has just these files.
+pub fn run_main(files: [(Str, [u8])], arguments: Str) -> CommandResult {
+  var outcome: CommandResult? = none
+  scenarios.run(main, autostart: false, files: files, () => { outcome = run_command(arguments) })
+  outcome else panic("the scene always runs")
+}
 
 fn demo_files() -> List<(Str, [u8])> {
   [("rules", demo_rules), ("done", demo_done), ("closures", demo_closures), ("sites", demo_sites)]
@@ -29,96 +30,11 @@ fn with_demo(scene: fn()) {
   scenarios.run(main, autostart: false, files: demo_files(), scene)
 }
 
-fn refused(message: Str) -> CommandResult {
-  CommandResult { exit_code: 2, stderr: "seasonal: {message}\n" }
-}
-
-test "the demo's calendar" with scenarios {
-  stdout = """
-    Mon 2027-03-15  North Meadow  Path edges  mowing
-    Mon 2027-03-15  North Meadow  Fences      inspection
-    Thu 2027-03-25  Mill Pond     Banks       mowing
-    Thu 2027-04-15  North Meadow  Fences      inspection
-    Mon 2027-05-10  North Meadow  Path edges  mowing      regular visit, also replaces 2027-03-29, 2027-04-12, 2027-04-26
-    Sat 2027-05-15  North Meadow  Fences      inspection
-    Fri 2027-05-21  Mill Pond     Banks       mowing      replaces 2027-04-15
-    Mon 2027-05-24  North Meadow  Path edges  mowing
-
-    Still waiting for an open day in season:
-    Mill Pond  Sluice  inspection  due 2027-04-20
-
-    """
-
-  with_demo(() => {
-    sites = each("", " --sites sites")
-    expect run_command("rules done closures --today 2027-03-10 --through 2027-05-31{sites}")
-      == CommandResult { stdout }
-  })
-}
-
-test "the demo's calendar with working days, days off and a gap" with scenarios {
-  stdout = """
-    Mon 2027-03-15  North Meadow  Path edges  mowing
-    Mon 2027-03-15  North Meadow  Fences      inspection
-    Mon 2027-03-29  Mill Pond     Banks       mowing      replaces 2027-03-25
-    Fri 2027-04-16  North Meadow  Fences      inspection  replaces 2027-04-15
-    Mon 2027-05-17  North Meadow  Fences      inspection  replaces 2027-05-15
-    Sat 2027-05-22  Mill Pond     Banks       mowing      replaces 2027-04-19
-    Mon 2027-05-24  North Meadow  Path edges  mowing      regular visit, also replaces 2027-03-29, 2027-04-12, 2027-04-26, 2027-05-10
-
-    Still waiting for an open day in season:
-    Mill Pond  Sluice  inspection  due 2027-04-20
-
-    """
-
-  with_demo(() => {
-    write_file("rules", demo_crew_rules)
-    write_file("off", demo_days_off)
-    expect run_command("rules done closures --days-off off --today 2027-03-10 --through 2027-05-31")
-      == CommandResult { stdout }
-  })
-}
-
-test "the demo's calendar for one site" with scenarios {
-  stdout = """
-    Thu 2027-03-25  Mill Pond  Banks  mowing
-    Fri 2027-05-21  Mill Pond  Banks  mowing  replaces 2027-04-15
-
-    Still waiting for an open day in season:
-    Mill Pond  Sluice  inspection  due 2027-04-20
-
-    """
-
-  with_demo(() => {
-    expect run_command(
-      "rules done closures --only 'mill pond' --today 2027-03-10 --through 2027-05-31"
-    ) == CommandResult { stdout }
-  })
-}
-
 test "--from hides earlier visits without making them overdue" with scenarios {
   with_demo(() => {
     expect run_command(
       "rules done closures --today 2027-03-10 --from 2027-03-20 --through 2027-03-28"
     ) == CommandResult { stdout: "Thu 2027-03-25  Mill Pond  Banks  mowing\n" }
-  })
-}
-
-test "today is the local date unless it's given" with scenarios {
-  with_demo(() => {
-    write_file("done", "site,task,date\n")
-    (tz, offset) = each(("EAST-13", 13h), ("WEST12", -12h))
-    today = time.date(Clock.now() + offset)
-    expect run_command("TZ={tz} rules done closures --through 0001-01-01")
-      == refused("--through is before the calendar's first day, {today}")
-  })
-}
-
-test "an unknown time zone is refused, since today would be a guess" with scenarios {
-  with_demo(() => {
-    outcome = run_command("TZ=Nowhere/Land rules done closures --through 2030-01-01")
-    expect outcome.exit_code == 2 and outcome.stdout.is_empty()
-    expect outcome.stderr.starts_with("seasonal: TZ is Nowhere/Land, but ")
   })
 }
 
@@ -233,8 +149,6 @@ test "two rules for one task are refused" with scenarios {
     expect run_command(march) == refused("rules: there are two rules for banks at mill pond")
   })
 }
-
-const april = "rules done closures --today 2027-04-01 --through 2027-05-03"
 
 // Writes the rules for mowing Paths at one site and Banks at another, with nothing done yet.
 fn write_two_rules(paths_site: Str, banks_site: Str) {
@@ -729,8 +643,6 @@ test "a crew is still warned of a closure that may be its own, misspelled" with 
 }
 
 const rules_header = "site,task,work,repeat,interval,first,season\n"
-const meadow_paths = "Meadow,Paths,mowing,fixed,2 weeks,2027-03-01,03-01..10-31\n"
-const spring = "rules done closures --today 2027-03-01 --through 2027-04-15"
 
 // Runs a scene in which the paths are mown fortnightly, and the meadow closes for nesting.
 fn with_meadow(scene: fn()) {
@@ -741,10 +653,6 @@ fn with_meadow(scene: fn()) {
     write_file("sites", "site\nMeadow\n")
     scene()
   })
-}
-
-fn refused_for_line_break(file: Str, line: Int) -> CommandResult {
-  refused("{file}: a cell has a line break, on line {line} (look for a stray quote or ditto mark)")
 }
 
 test "ditto marks can't hide a closure" with scenarios {
@@ -781,7 +689,7 @@ test "a line break in any cell of any file is refused, with the line where its r
   var text = "", line = 0
   for at in 0..=ends.size {
     if at > 0 { text += ends[at - 1].typed }
-    row: Text = if at == 0 { kind.header } else { kind.row(at) }
+    row: Text = if at == 0 { kind.header() } else { kind.row(at) }
     var cells = row.split(',').map(cell => "{cell}")
     if at == broken_row {
       line = text.count("\n") + 1
@@ -875,13 +783,6 @@ test "a missing file of days off is refused, even if a good one follows it" with
   })
 }
 
-test "a repeated --sites or date still takes its last value" with scenarios {
-  with_meadow(() => {
-    expect run_command("{spring} --sites lost --sites sites --through 2027-03-01")
-      == CommandResult { stdout: "Mon 2027-03-01  Meadow  Paths  mowing\n" }
-  })
-}
-
 test "a closure is kept however its site's quotes and dashes were typed" with scenarios {
   rules = ["St John's", "“Au”", "Fen—East"].map(site => meadow_paths.replace("Meadow", site))
   closures = """
@@ -926,22 +827,6 @@ test "--only takes any apostrophe, but a site with none is another site" with sc
     write_file("sites", "site\nSt John's\nSt Johns\n")
     expect run_command("{spring} --sites sites --only 'st john′s'")
       == CommandResult { stdout, stderr }
-  })
-}
-
-test "dates that are out of order are refused" with scenarios {
-  with_demo(() => {
-    expect run_command("{march} --from 2027-03-21")
-      == refused("--through is before the calendar's first day, 2027-03-21")
-    expect run_command("{march} --from 2027-03-09")
-      == refused("--from is before today, 2027-03-10; to plan from then, use --today")
-  })
-}
-
-test "the command line is checked, and explained" with scenarios {
-  with_demo(() => {
-    expect run_command("rules done --through 2027-03-20").exit_code == 2
-    expect run_command("--help").stdout.contains("usage")
   })
 }
 

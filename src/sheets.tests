@@ -1,12 +1,17 @@
 // Each kind of file that the command reads, as a person would type it, with a column of notes.
 
-pub table FileKind | header: Str {
-  rules            | "site,task,work,repeat,interval,first,season,note"
-  done             | "site,task,date,note"
-  closures         | "site,bars,first,last,note"
-  sites            | "site,note"
-  off              | "first,last,note"
+// The columns that every file of rules has.
+pub const rules_header = "site,task,work,repeat,interval,first,season"
+
+pub table FileKind | columns: Str {
+  rules            | rules_header
+  done             | "site,task,date"
+  closures         | "site,bars,first,last"
+  sites            | "site"
+  off              | "first,last"
 }
+
+pub fn FileKind.header(self) -> Text { "{@columns},note" }
 
 // A good row that ends where its note begins. Rules with different numbers are for different tasks.
 pub fn FileKind.row(self, number: Int) -> Text {
