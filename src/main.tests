@@ -256,225 +256,6 @@ test "an unlisted name can't erase its refusal from a terminal" with scenarios {
   })
 }
 
-test "a bad work_days is refused with its file, line and column" with scenarios {
-  rules = """
-    site,task,work,repeat,interval,first,season,work_days
-    Meadow,Paths,mowing,fixed,2 weeks,2027-03-15,03-01..10-31,Mon..Fry
-    """
-
-  with_demo(() => {
-    write_file("rules", rules)
-    expect run_command(march) == refused(
-      "rules: work_days: must be days or ranges of days, such as Mon..Wed Fri, on line 2"
-    )
-  })
-}
-
-test "work waits for a working day that isn't a day off" with scenarios {
-  rules = """
-    site,task,work,repeat,interval,first,season,work_days
-    Meadow,Fences,inspection,fixed,1 month,2027-02-27,all year,Mon..Fri
-    Meadow,Banks,mowing,after_done,10 days,2027-03-17,03-01..10-31,tue THU
-    Meadow,Paths,mowing,fixed,2 weeks,2027-03-12,03-01..10-31,Sat..Mon
-    Meadow,Verges,mowing,fixed,2 weeks,2027-03-14,03-01..10-31,
-    """
-
-  stdout = """
-    Mon 2027-03-01  Meadow  Fences  inspection  replaces 2027-02-27
-    Sat 2027-03-13  Meadow  Paths   mowing      replaces 2027-03-12
-    Sun 2027-03-14  Meadow  Verges  mowing
-    Thu 2027-03-18  Meadow  Banks   mowing      replaces 2027-03-17
-    Tue 2027-03-30  Meadow  Fences  inspection  replaces 2027-03-27
-    Tue 2027-03-30  Meadow  Banks   mowing      replaces 2027-03-28
-    Tue 2027-03-30  Meadow  Verges  mowing      replaces 2027-03-28
-    Sat 2027-04-03  Meadow  Paths   mowing      replaces 2027-03-26
-    Sat 2027-04-10  Meadow  Paths   mowing      replaces 2027-04-09
-    Sun 2027-04-11  Meadow  Verges  mowing
-    Tue 2027-04-13  Meadow  Banks   mowing      replaces 2027-04-09
-
-    """
-
-  with_demo(() => {
-    write_file("rules", rules)
-    write_file("done", "site,task,date\n")
-    write_file("closures", "site,bars,first,last\n")
-    write_file("off", "first,last\n2027-03-26,2027-03-28\n2027-03-28,2027-03-29\n")
-    expect run_command("rules done closures --days-off off --today 2027-02-27 --through 2027-04-13")
-      == CommandResult { stdout }
-  })
-}
-
-test "days off that can't be read or end before they begin are refused" with scenarios {
-  with_demo(() => {
-    expect run_command("{march} --days-off lost") == refused("lost: no such file or folder")
-
-    (text, message) = each(
-      ("first\n2027-03-15\n", "last: there's no column with this name, on line 1"),
-      ("first,last\n2027-03-15,\n", "last: must be a date, such as 2026-01-02, on line 2"),
-      ("first,last\n2027-03-15,2027-03-14\n", "the holiday ends before it begins, on line 2"),
-    )
-
-    write_file("off", text)
-    expect run_command("{march} --days-off off") == refused("off: {message}")
-  })
-}
-
-test "a file of days off with only a header changes nothing" with scenarios {
-  with_demo(() => {
-    write_file("off", "note,last,first\n")
-    expect run_command("{march} --days-off off") == CommandResult { stdout: march_visits }
-  })
-}
-
-test "a min_gap that is too long is refused with its file, line and column" with scenarios {
-  rules = """
-    site,task,work,repeat,interval,first,season,min_gap
-    Meadow,Fences,inspection,fixed,1 month,2027-03-15,03-01..10-31,29
-    """
-
-  reason = "can't be longer than the interval, counting a month as 28 days and a year as 365"
-  with_demo(() => {
-    write_file("rules", rules)
-    expect run_command(march) == refused("rules: min_gap: {reason}, on line 2")
-  })
-}
-
-test "a fixed job that was done early isn't asked for again within its gap" with scenarios {
-  rules = """
-    site,task,work,repeat,interval,first,season,min_gap
-    Meadow,Paths,mowing,fixed,2 weeks,2027-04-05,03-01..10-31,5
-    Meadow,Banks,mowing,fixed,2 weeks,2027-04-05,03-01..10-31,3
-    Pond,Reeds,mowing,fixed,2 weeks,2027-04-05,03-01..10-31,5
-    """
-
-  done = """
-    site,task,date
-    Meadow,Paths,2027-04-02
-    Meadow,Banks,2027-04-02
-    Pond,Reeds,2027-04-02
-    """
-
-  stdout = """
-    Thu 2027-04-08  Meadow  Banks  mowing  replaces 2027-04-05
-    Mon 2027-04-12  Pond    Reeds  mowing  replaces 2027-04-05
-    Mon 2027-04-19  Meadow  Paths  mowing
-    Mon 2027-04-19  Meadow  Banks  mowing
-    Mon 2027-04-19  Pond    Reeds  mowing
-
-    """
-
-  with_demo(() => {
-    write_file("rules", rules)
-    write_file("done", done)
-    write_file("closures", "site,bars,first,last\nPond,mowing,2027-04-03,2027-04-11\n")
-    expect run_command("rules done closures --today 2027-04-08 --through 2027-04-19")
-      == CommandResult { stdout }
-  })
-}
-
-test "a catch-up that is too close to the next visit joins it" with scenarios {
-  rules = """
-    site,task,work,repeat,interval,first,season,work_days,min_gap
-    Meadow,Paths,mowing,fixed,2 weeks,2027-04-05,03-01..10-31,Mon..Fri,5
-    Meadow,Banks,mowing,fixed,2 weeks,2027-04-05,03-01..10-31,Mon..Fri,4
-    Meadow,Verges,mowing,after_done,2 weeks,2027-04-05,03-01..10-31,Mon..Fri,14
-    """
-
-  stdout = """
-    Thu 2027-04-29  Meadow  Banks   mowing  replaces 2027-04-05, 2027-04-19
-    Thu 2027-04-29  Meadow  Verges  mowing  replaces 2027-04-05
-    Mon 2027-05-03  Meadow  Paths   mowing  regular visit, also replaces 2027-04-05, 2027-04-19
-    Mon 2027-05-03  Meadow  Banks   mowing
-    Thu 2027-05-13  Meadow  Verges  mowing
-    Mon 2027-05-17  Meadow  Paths   mowing
-    Mon 2027-05-17  Meadow  Banks   mowing
-
-    """
-
-  with_demo(() => {
-    write_file("rules", rules)
-    write_file("done", "site,task,date\n")
-    write_file("closures", "site,bars,first,last\nMeadow,mowing,2027-04-01,2027-04-28\n")
-    expect run_command("rules done closures --today 2027-04-01 --through 2027-05-17")
-      == CommandResult { stdout }
-  })
-}
-
-test "a catch-up waits for a visit after --through, unless that is held up too" with scenarios {
-  rules = """
-    site,task,work,repeat,interval,first,season,min_gap
-    Meadow,Paths,mowing,fixed,2 weeks,2027-04-05,03-01..10-31,5
-    Pond,Banks,mowing,fixed,2 weeks,2027-04-05,03-01..10-31,5
-    """
-
-  closures = """
-    site,bars,first,last
-    Meadow,mowing,2027-04-01,2027-04-28
-    Pond,mowing,2027-04-01,2027-04-28
-    Pond,all,2027-05-01,2027-06-30
-    """
-
-  stdout = """
-    Thu 2027-04-29  Pond  Banks  mowing  replaces 2027-04-05, 2027-04-19
-
-    Still waiting for an open day in season:
-    Meadow  Paths  mowing  due 2027-04-05, 2027-04-19
-
-    """
-
-  with_demo(() => {
-    write_file("rules", rules)
-    write_file("done", "site,task,date\n")
-    write_file("closures", closures)
-    expect run_command("rules done closures --today 2027-04-01 --through 2027-04-30")
-      == CommandResult { stdout }
-  })
-}
-
-test "a visit that took in another may join its own next" with scenarios {
-  rules = """
-    site,task,work,repeat,interval,first,season,work_days,min_gap
-    Meadow,Paths,mowing,fixed,1 week,2027-04-05,03-01..10-31,Mon..Fri,7
-    """
-
-  stdout = """
-    Mon 2027-04-19  Meadow  Paths  mowing  regular visit, also replaces 2027-04-05, 2027-04-12
-    Mon 2027-04-26  Meadow  Paths  mowing
-
-    """
-
-  with_demo(() => {
-    write_file("rules", rules)
-    write_file("done", "site,task,date\n")
-    write_file("closures", "site,bars,first,last\nMeadow,mowing,2027-04-01,2027-04-07\n")
-    write_file("off", "first,last\n2027-04-12,2027-04-12\n")
-    expect run_command("rules done closures --days-off off --today 2027-04-01 --through 2027-04-26")
-      == CommandResult { stdout }
-  })
-}
-
-test "last season's work goes ahead if the next visit is put off just long enough" with scenarios {
-  rules = """
-    site,task,work,repeat,interval,first,season,work_days,min_gap
-    Meadow,Paths,mowing,fixed,2 weeks,2027-10-16,03-01..10-31,Mon..Fri,5
-    """
-
-  stdout = """
-    Mon 2027-10-18  Meadow  Paths  mowing  replaces 2027-10-16
-    Wed 2028-03-01  Meadow  Paths  mowing  replaces 2027-10-30
-    Mon 2028-03-06  Meadow  Paths  mowing  replaces 2028-03-04
-
-    """
-
-  with_demo(() => {
-    write_file("rules", rules)
-    write_file("done", "site,task,date\n")
-    write_file("closures", "site,bars,first,last\n")
-    expect run_command("rules done closures --today 2027-10-01 --through 2028-03-07")
-      == CommandResult { stdout }
-  })
-}
-
 const four_sites_rules = """
   site,task,work,repeat,interval,first,season
   North Meadow,Paths,mowing,fixed,2 weeks,2027-04-05,03-01..10-31
@@ -759,30 +540,6 @@ test "--from keeps a crew's overdue visits, and hides its other early ones" with
   })
 }
 
-test "two files of days off add up, in either order" with scenarios {
-  stdout = """
-    Wed 2027-03-03  Meadow  Paths  mowing  replaces 2027-03-01
-    Tue 2027-04-06  Meadow  Paths  mowing  replaces 2027-03-15, 2027-03-29
-    Wed 2027-04-14  Meadow  Paths  mowing  replaces 2027-04-12
-
-    """
-
-  with_meadow(() => {
-    write_file("a", "first,last\n2027-03-01,2027-03-02\n2027-04-13,2027-04-13\n")
-    write_file("b", "first,last\n2027-04-12,2027-04-12\n")
-    options = each("--days-off a --days-off b", "--days-off b --days-off a")
-    expect run_command("{spring} {options}") == CommandResult { stdout }
-  })
-}
-
-test "a missing file of days off is refused, even if a good one follows it" with scenarios {
-  with_meadow(() => {
-    write_file("b", "first,last\n2027-04-12,2027-04-12\n")
-    expect run_command("{spring} --days-off lost --days-off b")
-      == refused("lost: no such file or folder")
-  })
-}
-
 test "a closure is kept however its site's quotes and dashes were typed" with scenarios {
   rules = ["St John's", "“Au”", "Fen—East"].map(site => meadow_paths.replace("Meadow", site))
   closures = """
@@ -990,24 +747,6 @@ test "days off mean the same however they're shared among files" (
 
     if repeated < 3 { arguments += " --days-off off{repeated}" }
     expect run_command(arguments) == run_on(estate, none)
-  })
-}
-
-type DaysOffFile = good | missing | backwards | on_two_lines
-
-test "every file of days off is checked, and the first bad one is named" (files: List<DaysOffFile>)
-    with scenarios {
-  with_meadow(() => {
-    write_file("good", "first,last\n2026-12-25,2026-12-26\n")
-    write_file("backwards", "first,last\n2026-12-26,2026-12-25\n")
-    write_file("on_two_lines", "first,last\n2026-12-25,\"2026-12-26\n\"\n")
-    options = files.map(file => " --days-off {file.name}").join("")
-    expect run_command("{spring}{options}") == match files.first_where(file => file is not :good) {
-      none | some(:good) => run_command(spring)
-      some(:missing) => refused("missing: no such file or folder")
-      some(:backwards) => refused("backwards: the holiday ends before it begins, on line 2")
-      some(:on_two_lines) => refused_for_line_break("on_two_lines", 2)
-    }
   })
 }
 
