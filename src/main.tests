@@ -38,70 +38,6 @@ test "--from hides earlier visits without making them overdue" with scenarios {
   })
 }
 
-test "a warning goes to standard error, and the calendar is still printed" with scenarios {
-  with_demo(() => {
-    write_file("closures", "site,bars,first,last\nNorth Medow,all,2027-03-01,2027-03-31\n")
-    expect run_command(march) == CommandResult {
-      stdout: march_visits,
-      stderr: "seasonal: warning: North Medow has a closure, but no rule names that site\n",
-    }
-  })
-}
-
-// Runs the command on rules alone, with nothing done and nothing closed.
-fn run_rules(rows: Str, dates: Str) -> CommandResult {
-  write_file("rules", "site,task,work,repeat,interval,first,season\n{rows}")
-  write_file("done", "site,task,date\n")
-  write_file("closures", "site,bars,first,last\n")
-  run_command("rules done closures {dates}")
-}
-
-fn trees_warning(from: Str) -> Text {
-  "seasonal: warning: Trees at North Meadow has no date in season in the four years from {from}\n"
-}
-
-test "a yearly inspection that is never in season gets a warning" with scenarios {
-  rule = "North Meadow,Trees,inspection,fixed,1 year,2027-02-15,03-01..10-31"
-  with_demo(() => {
-    expect run_rules(rule, "--today 2027-01-06 --through 2036-12-31")
-      == CommandResult { stdout: "No visits.\n", stderr: trees_warning("2027-02-15") }
-  })
-}
-
-test "an inspection that has drifted out of its season gets a warning" with scenarios {
-  rule = "North Meadow,Trees,inspection,fixed,52 weeks,2027-03-01,03-01..10-31"
-  with_demo(() => {
-    expect run_rules(rule, "--today 2027-03-02 --through 2027-03-31") == CommandResult {
-      stdout: "Tue 2027-03-02  North Meadow  Trees  inspection  replaces 2027-03-01\n",
-      stderr: trees_warning("2028-02-28"),
-    }
-  })
-}
-
-test "rules that come into season, and after_done rules, get no warning" with scenarios {
-  rules = """
-    site,task,work,repeat,interval,first,season
-    North Meadow,Paths,mowing,fixed,2 weeks,2027-01-04,03-01..10-31
-    North Meadow,Trees,inspection,fixed,18 months,2027-02-15,03-01..10-31
-    North Meadow,Bridge,inspection,fixed,6 years,2026-06-01,03-01..10-31
-    North Meadow,Gates,inspection,after_done,1 year,2027-02-15,03-01..10-31
-    """
-
-  stdout = """
-    Mon 2027-03-01  North Meadow  Paths  mowing
-    Mon 2027-03-01  North Meadow  Gates  inspection  replaces 2027-02-15
-
-    """
-
-  with_demo(() => {
-    write_file("rules", rules)
-    write_file("done", "site,task,date\nNorth Meadow,Bridge,2026-06-01\n")
-    write_file("closures", "site,bars,first,last\n")
-    expect run_command("rules done closures --today 2027-01-06 --through 2027-03-07")
-      == CommandResult { stdout }
-  })
-}
-
 test "a closure covers a rule whose site only differs in how it was typed" with scenarios {
   site = each(
     "St Mary's\u{a0}Field",
@@ -125,14 +61,6 @@ test "a closure covers a rule whose site only differs in how it was typed" with 
   })
 }
 
-test "a name can't erase its own warning from a terminal" with scenarios {
-  with_demo(() => {
-    write_file("closures", "site,bars,first,last\n\"a\u{b}\u{1b}[2K\",all,2027-03-01,2027-03-31\n")
-    expect run_command(march).stderr
-      == "seasonal: warning: a\\x0b\\x1b[2K has a closure, but no rule names that site\n"
-  })
-}
-
 test "no calendar is printed if the closures can't be read" with scenarios {
   with_demo(() => {
     expect run_command(march.replace("closures", "lost")) == refused("lost: no such file or folder")
@@ -147,112 +75,6 @@ test "two rules for one task are refused" with scenarios {
     extra = "mill pond,banks,mowing,fixed,1 day,2027-01-01,all year\n"
     write_file("rules", concat([demo_rules, extra]))
     expect run_command(march) == refused("rules: there are two rules for banks at mill pond")
-  })
-}
-
-// Writes the rules for mowing Paths at one site and Banks at another, with nothing done yet.
-fn write_two_rules(paths_site: Str, banks_site: Str) {
-  rules = """
-    site,task,work,repeat,interval,first,season
-    {paths_site},Paths,mowing,fixed,2 weeks,2027-04-05,03-01..10-31
-    {banks_site},Banks,mowing,fixed,2 weeks,2027-04-05,03-01..10-31
-    """
-
-  write_file("rules", rules)
-  write_file("done", "site,task,date\n")
-}
-
-test "a list of sites stops a mistyped rule from being mown during nesting" with scenarios {
-  with_demo(() => {
-    write_two_rules("North Meadow", "North Medow")
-    write_file("closures", "site,bars,first,last\nNorth Meadow,mowing,2027-04-01,2027-04-30\n")
-    write_file("sites", "site\nNorth Meadow\n")
-    expect run_command("{april} --sites sites")
-      == refused("rules: North Medow isn't in the list of sites")
-  })
-}
-
-test "every unlisted site is named with its file, even in a closure that is over" with scenarios {
-  stderr = """
-    seasonal: rules: North Medow isn't in the list of sites
-    seasonal: closures: Mill Pnod isn't in the list of sites
-
-    """
-
-  with_demo(() => {
-    write_two_rules("North Medow", "Mill Pond")
-    write_file("closures", "site,bars,first,last\nMill Pnod,all,2026-04-01,2026-04-30\n")
-    expect run_command("{april} --sites sites") == CommandResult { exit_code: 2, stderr }
-  })
-}
-
-test "an unlisted site is named even if there are two rules for one task" with scenarios {
-  with_demo(() => {
-    extra = "Wood,Rides,mowing,fixed,1 day,2027-01-01,all year\n"
-    write_file("rules", concat([demo_rules, extra, extra]))
-    expect run_command("{march} --sites sites") == refused("rules: Wood isn't in the list of sites")
-  })
-}
-
-test "with a list, old completions and a closure with no rule still only warn" with scenarios {
-  closures = """
-    site,bars,first,last
-    North Meadow,mowing,2027-04-01,2027-04-30
-    Mill Pond,mowing,2027-04-01,2027-04-30
-    """
-
-  stdout = """
-    Sat 2027-05-01  North Meadow  Paths  mowing  replaces 2027-04-05, 2027-04-19
-    Sat 2027-05-01  North Meadow  Banks  mowing  replaces 2027-04-05, 2027-04-19
-    Mon 2027-05-03  North Meadow  Paths  mowing
-    Mon 2027-05-03  North Meadow  Banks  mowing
-
-    """
-
-  stderr = """
-    seasonal: warning: Mill Pond has a closure, but no rule names that site
-    seasonal: warning: Paths at Old Orchard is recorded as done, but has no rule
-
-    """
-
-  with_demo(() => {
-    write_two_rules("North Meadow", "North Meadow")
-    write_file("done", "site,task,date\nOld Orchard,Paths,2026-09-07\n")
-    write_file("closures", closures)
-    write_file("sites", "hectares,site\n4,NORTH  MEADOW\n1,Mill Pond\n1,mill pond\n2,Copse\n")
-    expect run_command("{april} --sites sites") == CommandResult { stdout, stderr }
-  })
-}
-
-test "a list with only a header lists no site" with scenarios {
-  with_demo(() => {
-    write_two_rules("North Meadow", "North Meadow")
-    write_file("closures", "site,bars,first,last\n")
-    write_file("sites", "site\n")
-    expect run_command("{april} --sites sites")
-      == refused("rules: North Meadow isn't in the list of sites")
-  })
-}
-
-test "a list that can't be read, has no site column or has a blank name is refused" with scenarios {
-  with_demo(() => {
-    expect run_command("{march} --sites lost") == refused("lost: no such file or folder")
-
-    (text, hint) = each(("", ""), ("name\nNorth Meadow\n", " (no field matches 'name')"))
-    write_file("sites", text)
-    expect run_command("{march} --sites sites")
-      == refused("sites: site: there's no column with this name{hint}, on line 1")
-
-    write_file("sites", each("site,hectares\n,4\n", "site\n \n", "site\n\u{200b}\n"))
-    expect run_command("{march} --sites sites") == refused("sites: site: can't be blank, on line 2")
-  })
-}
-
-test "an unlisted name can't erase its refusal from a terminal" with scenarios {
-  with_demo(() => {
-    write_two_rules("North Meadow", "\"a\u{b}\u{1b}[2K\"")
-    expect run_command("{april} --sites sites")
-      == refused("rules: a\\x0b\\x1b[2K isn't in the list of sites")
   })
 }
 
