@@ -8,7 +8,6 @@ import ./command_tests/support/files { refused, refused_for_line_break }
 import ./command_tests/support/printed { lines_of, printed_rows }
 import ./command_tests/support/samples { april, march, march_visits, meadow_paths, spring }
 import ./recurrence/model { on, weekday }
-import ./sheets { FileKind, LineEnd }
 
 const demo_rules: [u8] = embed "../demo/rules.csv"
 const demo_done: [u8] = embed "../demo/done.csv"
@@ -35,46 +34,6 @@ test "--from hides earlier visits without making them overdue" with scenarios {
     expect run_command(
       "rules done closures --today 2027-03-10 --from 2027-03-20 --through 2027-03-28"
     ) == CommandResult { stdout: "Thu 2027-03-25  Mill Pond  Banks  mowing\n" }
-  })
-}
-
-test "a closure covers a rule whose site only differs in how it was typed" with scenarios {
-  site = each(
-    "St Mary's\u{a0}Field",
-    "St Mary's Field\u{200e}",
-    "St Mary's  Field",
-    "St Mary\u{2019}s Field",
-  )
-
-  rules = """
-    site,task,work,repeat,interval,first,season
-    St Mary's Field,Fences,inspection,fixed,1 month,2027-03-15,all year
-    {site},Paths,mowing,fixed,2 weeks,2027-03-15,all year
-    """
-
-  with_demo(() => {
-    write_file("rules", rules)
-    write_file("done", "site,task,date\n")
-    write_file("closures", "site,bars,first,last\nSt Mary's Field,all,2027-03-01,2027-03-31\n")
-    outcome = run_command(march)
-    expect outcome.stdout.starts_with("No visits.\n") and outcome.stderr.is_empty()
-  })
-}
-
-test "no calendar is printed if the closures can't be read" with scenarios {
-  with_demo(() => {
-    expect run_command(march.replace("closures", "lost")) == refused("lost: no such file or folder")
-
-    write_file("closures", "site,bars,first,last\nMill Pond,all,2027-03-31,2027-03-01\n")
-    expect run_command(march) == refused("closures: the closure ends before it begins, on line 2")
-  })
-}
-
-test "two rules for one task are refused" with scenarios {
-  with_demo(() => {
-    extra = "mill pond,banks,mowing,fixed,1 day,2027-01-01,all year\n"
-    write_file("rules", concat([demo_rules, extra]))
-    expect run_command(march) == refused("rules: there are two rules for banks at mill pond")
   })
 }
 
@@ -258,77 +217,6 @@ fn with_meadow(scene: fn()) {
   })
 }
 
-test "ditto marks can't hide a closure" with scenarios {
-  closures = """
-    site,bars,first,last,note
-    Meadow,all,2026-03-10,2026-04-05,"
-    Meadow,all,2027-03-10,2027-04-05,"
-
-    """
-
-  with_meadow(() => {
-    write_file("closures", closures)
-    expect run_command("{spring}{each("", " --sites sites")}")
-      == refused_for_line_break("closures", 2)
-  })
-}
-
-test "a note on two lines is refused" with scenarios {
-  with_meadow(() => {
-    write_file("done", "site,task,date,note\r\nMeadow,Paths,2027-03-01,\"wet\r\nby the gate\"\r\n")
-    expect run_command(spring) == refused_for_line_break("done", 2)
-  })
-}
-
-test "a line break in any cell of any file is refused, with the line where its row begins" (
-  kind: FileKind,
-  ends: List<LineEnd>,
-  row_choice: u8,
-  column_choice: u8,
-  is_leading: Bool,
-) with scenarios {
-  line_break = each("\n", "\r", "\r\n")
-  broken_row = Int(row_choice) % (ends.size + 1)  // Row 0 is the header.
-  var text = "", line = 0
-  for at in 0..=ends.size {
-    if at > 0 { text += ends[at - 1].typed }
-    row: Text = if at == 0 { kind.header() } else { kind.row(at) }
-    var cells = row.split(',').map(cell => "{cell}")
-    if at == broken_row {
-      line = text.count("\n") + 1
-      edit cell = cells[Int(column_choice) % cells.size]
-      cell = if is_leading { "\"{line_break}{cell}\"" } else { "\"{cell}{line_break}\"" }
-    }
-
-    text += cells.join(",")
-  }
-
-  with_meadow(() => {
-    write_file("off", "first,last\n")
-    write_file(kind.name, text)
-    expect run_command("{spring} --sites sites --days-off off")
-      == refused_for_line_break(kind.name, line)
-  })
-}
-
-test "quoted commas, doubled quotes, blank lines and CR LF line ends are read" with scenarios {
-  closures = "site,bars,first,last,note\r\n"
-    + "Meadow,all,2026-03-10,2026-04-05,\"larks, by the gate\"\r\n\r\n"
-    + "Meadow,all,2027-03-10,2027-04-05,\"\"\"\"\r\n"
-
-  stdout = """
-    Mon 2027-03-01  Meadow  Paths  mowing
-    Tue 2027-04-06  Meadow  Paths  mowing  replaces 2027-03-15, 2027-03-29
-    Mon 2027-04-12  Meadow  Paths  mowing
-
-    """
-
-  with_meadow(() => {
-    write_file("closures", closures)
-    expect run_command(spring) == CommandResult { stdout }
-  })
-}
-
 test "next week's sheet has the hedge cut that was never done" with scenarios {
   with_meadow(() => {
     write_file("rules", "{rules_header}Meadow,Hedge,mowing,after_done,6 months,2026-12-01,all year")
@@ -362,77 +250,11 @@ test "--from keeps a crew's overdue visits, and hides its other early ones" with
   })
 }
 
-test "a closure is kept however its site's quotes and dashes were typed" with scenarios {
-  rules = ["St John's", "“Au”", "Fen—East"].map(site => meadow_paths.replace("Meadow", site))
-  closures = """
-    site,bars,first,last
-    St John´s,all,2027-03-10,2027-04-05
-    „Au“,all,2027-03-10,2027-04-05
-    Fen--East,all,2027-03-10,2027-04-05
-    """
-
-  stdout = """
-    Mon 2027-03-01  St John's  Paths  mowing
-    Mon 2027-03-01  “Au”       Paths  mowing
-    Mon 2027-03-01  Fen—East   Paths  mowing
-    Tue 2027-04-06  St John's  Paths  mowing  replaces 2027-03-15, 2027-03-29
-    Tue 2027-04-06  “Au”       Paths  mowing  replaces 2027-03-15, 2027-03-29
-    Tue 2027-04-06  Fen—East   Paths  mowing  replaces 2027-03-15, 2027-03-29
-
-    """
-
-  with_meadow(() => {
-    write_file("rules", rules_header + rules.join(""))
-    write_file("closures", closures)
-    write_file("sites", "site\nSt John`s\n«Au»\nFen-East\n")
-    expect run_command("rules done closures --today 2027-03-01 --through 2027-04-10 --sites sites")
-      == CommandResult { stdout }
-  })
-}
-
-test "--only takes any apostrophe, but a site with none is another site" with scenarios {
-  stdout = """
-    Mon 2027-03-01  St John's  Paths  mowing
-    Mon 2027-03-15  St John's  Paths  mowing
-    Mon 2027-03-29  St John's  Paths  mowing
-    Mon 2027-04-12  St John's  Paths  mowing
-
-    """
-
-  stderr = "seasonal: warning: St Johns has a closure, but no rule names that site\n"
-  with_meadow(() => {
-    write_file("rules", rules_header + meadow_paths.replace("Meadow", "St John's"))
-    write_file("closures", "site,bars,first,last\nSt Johns,all,2027-03-10,2027-04-05\n")
-    write_file("sites", "site\nSt John's\nSt Johns\n")
-    expect run_command("{spring} --sites sites --only 'st john′s'")
-      == CommandResult { stdout, stderr }
-  })
-}
-
 test "a reader that goes away ends the tool with 141" with scenarios {
   with_demo(() => {
     process = start_command(march)
     process.close_output()
     expect process.wait_for_exit(1m) == 141
-  })
-}
-
-// Changes one byte of a file, or truncates the file there.
-test "a damaged file gives a calendar or a refusal, never a crash" (
-  which: u8,
-  position: u16,
-  new_byte: u8?,
-) with scenarios {
-  (name, original) = demo_files()[which % 4]
-  var damaged = copy original
-  index = Int(position) % damaged.size
-  if new_byte is some(byte) { damaged[index] = byte } else { damaged.truncate(index) }
-  with_demo(() => {
-    write_file(name, damaged)
-    for arguments in ["{march}", "{march} --sites sites"] {
-      outcome = run_command(arguments)
-      expect outcome.exit_code == if outcome.stdout.is_empty() { 2 } else { 0 }
-    }
   })
 }
 

@@ -12,17 +12,13 @@ pub data Files {
   off: Text = "first,last\n",
 }
 
+pub fn Files.named(self) -> List<(Str, [u8])> {
+  [("rules", @rules), ("done", @done), ("closures", @closures), ("sites", @sites), ("off", @off)]
+}
+
 // `others` are more files, each with its name. One that has a field's name takes its place.
 pub fn Files.run(self, arguments: Str, others: [(Str, [u8])] = []) -> CommandResult {
-  named: List<(Str, [u8])> = [
-    ("rules", @rules.bytes),
-    ("done", @done.bytes),
-    ("closures", @closures.bytes),
-    ("sites", @sites.bytes),
-    ("off", @off.bytes),
-  ]
-
-  run_main(named + others, arguments)
+  run_main(@named() + others, arguments)
 }
 
 pub fn rules_file(rows: Str) -> Text { "{rules_header}\n{rows}" }
