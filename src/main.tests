@@ -4,15 +4,9 @@ import ./command_tests/support/estate { Day, Estate, Site, SiteRow, SiteRows, Sp
 import ./command_tests/support/expected {
   dates_due, expected_refusals, expected_rows, expected_warnings,
 }
-import ./command_tests/support/files { refused, refused_for_line_break }
 import ./command_tests/support/printed { lines_of, printed_rows }
-import ./command_tests/support/samples { april, march, march_visits, meadow_paths, spring }
+import ./command_tests/support/samples { april, demo, march, march_visits, meadow_paths, spring }
 import ./recurrence/model { on, weekday }
-
-const demo_rules: [u8] = embed "../demo/rules.csv"
-const demo_done: [u8] = embed "../demo/done.csv"
-const demo_closures: [u8] = embed "../demo/closures.csv"
-const demo_sites: [u8] = embed "../demo/sites.csv"
 
 // Runs the real main once, on a new simulated machine that has just these files.
 pub fn run_main(files: [(Str, [u8])], arguments: Str) -> CommandResult {
@@ -21,237 +15,8 @@ pub fn run_main(files: [(Str, [u8])], arguments: Str) -> CommandResult {
   outcome else panic("the scene always runs")
 }
 
-fn demo_files() -> List<(Str, [u8])> {
-  [("rules", demo_rules), ("done", demo_done), ("closures", demo_closures), ("sites", demo_sites)]
-}
-
-fn with_demo(scene: fn()) {
-  scenarios.run(main, autostart: false, files: demo_files(), scene)
-}
-
-test "--from hides earlier visits without making them overdue" with scenarios {
-  with_demo(() => {
-    expect run_command(
-      "rules done closures --today 2027-03-10 --from 2027-03-20 --through 2027-03-28"
-    ) == CommandResult { stdout: "Thu 2027-03-25  Mill Pond  Banks  mowing\n" }
-  })
-}
-
-const four_sites_rules = """
-  site,task,work,repeat,interval,first,season
-  North Meadow,Paths,mowing,fixed,2 weeks,2027-04-05,03-01..10-31
-  Pond,Banks,mowing,after_done,3 weeks,2027-04-05,03-01..10-31
-  North Meadow East,Boundary fences,inspection,fixed,1 month,2027-04-05,all year
-  Pond,Sluice,inspection,fixed,1 month,2027-04-20,all year
-  Copse,Rides,mowing,fixed,1 month,2027-06-01,03-01..10-31
-
-  """
-
-const four_sites_closures = """
-  site,bars,first,last
-  North Meadow,mowing,2027-04-01,2027-04-18
-  Pond,inspection,2027-04-10,2027-05-31
-
-  """
-
-const sluice_waits = """
-
-  Still waiting for an open day in season:
-  Pond  Sluice  inspection  due 2027-04-20
-
-  """
-
-// Runs a scene on an estate of four sites, with nothing done yet.
-fn with_four_sites(scene: fn()) {
-  with_demo(() => {
-    write_file("rules", four_sites_rules)
-    write_file("done", "site,task,date\n")
-    write_file("closures", four_sites_closures)
-    scene()
-  })
-}
-
-test "--only prints one whole name's visits, in columns that fit them" with scenarios {
-  stdout = """
-    Mon 2027-04-19  North Meadow  Paths  mowing  regular visit, also replaces 2027-04-05
-    Mon 2027-05-03  North Meadow  Paths  mowing
-
-    """
-
-  with_four_sites(() => {
-    expect run_command("{april} --only 'North Meadow'") == CommandResult { stdout }
-  })
-}
-
-test "chosen sites keep the rules' order, however and how often they're typed" with scenarios {
-  visits = """
-    Mon 2027-04-05  Pond               Banks            mowing
-    Mon 2027-04-05  North Meadow East  Boundary fences  inspection
-    Mon 2027-04-26  Pond               Banks            mowing
-
-    """
-
-  with_four_sites(() => {
-    expect run_command("{april} --only 'north  MEADOW east' --only pond --only POND")
-      == CommandResult { stdout: "{visits}{sluice_waits}" }
-  })
-}
-
-test "a chosen site with no visits says so, and lists only its own waiting work" with scenarios {
-  with_four_sites(() => {
-    expect run_command("{april} --only Copse") == CommandResult { stdout: "No visits.\n" }
-    expect run_command("{april} --only Pond --from 2027-04-27")
-      == CommandResult { stdout: "No visits.\n{sluice_waits}" }
-  })
-}
-
-test "--only works with the other options" with scenarios {
-  visit = "Wed 2027-04-28  Pond  Banks  mowing  replaces 2027-04-26\n"
-  with_four_sites(() => {
-    write_file("off", "first,last\n2027-04-26,2027-04-27\n")
-    write_file("sites", "site\nPond\nCopse\nNorth Meadow\nNorth Meadow East\n")
-    expect run_command("{april} --days-off off --sites sites --from 2027-04-10 --only Pond")
-      == CommandResult { stdout: "{visit}{sluice_waits}" }
-  })
-}
-
-test "a fault at another site is still refused" with scenarios {
-  with_four_sites(() => {
-    write_file("sites", "site\nPond\nNorth Meadow\nNorth Meadow East\n")
-    expect run_command("{april} --sites sites --only Pond")
-      == refused("rules: Copse isn't in the list of sites")
-
-    write_file(
-      "rules",
-      "{four_sites_rules}Copse,Rides,mowing,fixed,1 month,2027-06-15,03-01..10-31\n",
-    )
-    expect run_command("{april} --only {each("Pond", "Marsh")}")
-      == refused("rules: there are two rules for Rides at Copse")
-  })
-}
-
-test "a chosen name that no rule is at is refused, wherever else it appears" with scenarios {
-  with_four_sites(() => {
-    expect run_command("{april} --only Pond --only Marsh") == refused("--only: no rule is at Marsh")
-
-    write_file("done", "site,task,date\nMarsh,Reeds,2027-03-30\n")
-    write_file("closures", "{four_sites_closures}Marsh,all,2027-04-01,2027-04-30\n")
-    write_file("sites", "site\nPond\nCopse\nNorth Meadow\nNorth Meadow East\nMarsh\n")
-    expect run_command("{april} --sites sites --only Marsh")
-      == refused("--only: no rule is at Marsh")
-  })
-}
-
-test "each name that matches nothing is given once, and can't erase its line" with scenarios {
-  stderr = """
-    seasonal: --only: no rule is at North
-    seasonal: --only: no rule is at a\\x0a\\x1b[2K
-
-    """
-
-  with_four_sites(() => {
-    expect run_command("{april} --only North --only Pond --only 'a\n\u{1b}[2K' --only NORTH")
-      == CommandResult { exit_code: 2, stderr }
-  })
-}
-
-test "a blank chosen name is refused" with scenarios {
-  with_four_sites(() => {
-    expect run_command("{april}{each("", " --only Pond")} --only '{each("", " ", "\u{200b}")}'")
-      == refused("--only can't be blank (see --help)")
-  })
-}
-
-test "--only leaves out the warnings about other sites" with scenarios {
-  done = "site,task,date\nCopse,Rides,2027-04-09\npond,Banks,2027-03-30\nPond,Reeds,2027-03-30\n"
-  never_in_season = each("", "Copse,Trees,inspection,fixed,1 year,2027-02-15,03-01..10-31\n")
-  with_four_sites(() => {
-    write_file("rules", "{four_sites_rules}{never_in_season}")
-    write_file("done", done)
-    expect run_command("{april} --only Pond") == CommandResult {
-      stdout: "Tue 2027-04-20  Pond  Banks  mowing\n{sluice_waits}",
-      stderr: "seasonal: warning: Reeds at Pond is recorded as done, but has no rule\n",
-    }
-  })
-}
-
-test "a chosen site's warnings keep their wording and order" with scenarios {
-  done = "site,task,date\nCOPSE,Rides,2027-04-09\nMarsh,Reeds,2027-03-30\nCopse,Ash,2027-03-30\n"
-  stderr = """
-    seasonal: warning: Rides at COPSE is recorded as done on 2027-04-09, which is after today
-    seasonal: warning: Ash at Copse is recorded as done, but has no rule
-    seasonal: warning: Trees at Copse has no date in season in the four years from 2028-02-15
-
-    """
-
-  with_four_sites(() => {
-    write_file(
-      "rules",
-      "{four_sites_rules}Copse,Trees,inspection,fixed,1 year,2027-02-15,03-01..10-31",
-    )
-    write_file("done", done)
-    expect run_command("{april} --only copse") == CommandResult { stdout: "No visits.\n", stderr }
-  })
-}
-
-test "a crew is still warned of a closure that may be its own, misspelled" with scenarios {
-  with_four_sites(() => {
-    write_file("closures", "site,bars,first,last\nPnod,all,2027-04-01,2027-04-30\n")
-    write_file("sites", "site\nPond\nCopse\nNorth Meadow\nNorth Meadow East\nPnod\n")
-    outcome = run_command("{april} --only Pond{each("", " --sites sites")}")
-    expect outcome.exit_code == 0 and outcome.stdout.starts_with("Mon 2027-04-05  Pond  Banks")
-    expect outcome.stderr == "seasonal: warning: Pnod has a closure, but no rule names that site\n"
-  })
-}
-
-const rules_header = "site,task,work,repeat,interval,first,season\n"
-
-// Runs a scene in which the paths are mown fortnightly, and the meadow closes for nesting.
-fn with_meadow(scene: fn()) {
-  scenarios.run(main, autostart: false, () => {
-    write_file("rules", rules_header + meadow_paths)
-    write_file("done", "site,task,date\n")
-    write_file("closures", "site,bars,first,last\nMeadow,all,2027-03-10,2027-04-05\n")
-    write_file("sites", "site\nMeadow\n")
-    scene()
-  })
-}
-
-test "next week's sheet has the hedge cut that was never done" with scenarios {
-  with_meadow(() => {
-    write_file("rules", "{rules_header}Meadow,Hedge,mowing,after_done,6 months,2026-12-01,all year")
-    expect run_command(
-      "rules done closures --today 2027-02-26 --from 2027-03-01 --through 2027-03-07"
-    ) == CommandResult { stdout: "Fri 2027-02-26  Meadow  Hedge  mowing  replaces 2026-12-01\n" }
-  })
-}
-
-test "--from keeps a crew's overdue visits, and hides its other early ones" with scenarios {
-  others = """
-    Meadow,Hedge,mowing,after_done,6 months,2026-12-01,all year
-    Meadow,Gates,inspection,fixed,1 week,2027-02-22,all year
-    Pond,Sluice,inspection,fixed,1 year,2026-06-01,all year
-    """
-
-  stdout = """
-    Mon 2027-03-01  Meadow  Gates  inspection  regular visit, also replaces 2027-02-22
-    Wed 2027-03-03  Meadow  Hedge  mowing      replaces 2026-12-01
-    Mon 2027-03-15  Meadow  Paths  mowing
-    Mon 2027-03-15  Meadow  Gates  inspection
-
-    """
-
-  with_meadow(() => {
-    write_file("rules", rules_header + meadow_paths + others)
-    write_file("closures", "site,bars,first,last\nMeadow,mowing,2027-03-01,2027-03-02\n")
-    expect run_command(
-      "rules done closures --today 2027-03-01 --from 2027-03-15 --through 2027-03-21 --only Meadow"
-    ) == CommandResult { stdout }
-  })
-}
-
 test "a reader that goes away ends the tool with 141" with scenarios {
-  with_demo(() => {
+  scenarios.run(main, autostart: false, files: demo.named(), () => {
     process = start_command(march)
     process.close_output()
     expect process.wait_for_exit(1m) == 141
