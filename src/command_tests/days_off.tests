@@ -1,6 +1,7 @@
 // Working days, and the files that `--days-off` gives.
 import server/scenarios { CommandResult }
 import /src/sheets { rules_header }
+import ./support/estate { Estate }
 import ./support/files { Files, refused, refused_for_line_break }
 import ./support/samples { demo, march, march_visits, meadow, spring }
 
@@ -98,4 +99,22 @@ test "every file of days off is checked, and the first bad one is named" (files:
     some(:backwards) => refused("backwards: the holiday ends before it begins, on line 2")
     some(:on_two_lines) => refused_for_line_break("on_two_lines", 2)
   }
+}
+
+// Each holiday goes in the file that `shares` gives it. A file may have none, or be given twice.
+test "days off mean the same however they're shared among files" (
+  estate: Estate,
+  shares: [u8; 6],
+  repeated: u8,
+) with scenarios {
+  var files: List<Text> = ["first,last\n", "first,last\n", "first,last\n"]
+  for at, holiday in estate.holidays() {
+    files[Int(shares[at]) % 3] += "{holiday.first},{holiday.last}\n"
+  }
+
+  others: List<(Str, [u8])> = [("off0", files[0]), ("off1", files[1]), ("off2", files[2])]
+  var arguments = Estate { ..estate, holiday_rows: [] }.arguments()
+  for (name, _) in others { arguments += " --days-off {name}" }
+  if repeated < 3 { arguments += " --days-off off{repeated}" }
+  expect estate.files().run(arguments, others) == estate.run()
 }

@@ -1,6 +1,9 @@
 // `--from` hides earlier visits, but never overdue work.
 import server/scenarios { CommandResult }
+import ./support/estate { Estate, SiteRows, only_options }
+import ./support/expected { dates_due }
 import ./support/files { Files, rules_file }
+import ./support/printed { lines_of }
 import ./support/samples { demo, meadow, meadow_paths }
 
 test "--from hides earlier visits without making them overdue" with scenarios {
@@ -38,4 +41,34 @@ test "--from keeps a crew's overdue visits, and hides its other early ones" with
   expect files.run(
     "rules done closures --today 2027-03-01 --from 2027-03-15 --through 2027-03-21 --only Meadow"
   ) == CommandResult { stdout }
+}
+
+test "each due date is printed once, and --from hides only earlier visits that aren't overdue" (
+  estate: Estate,
+) with scenarios {
+  whole = estate.run().stdout
+  shortened = estate.run(estate.from()).stdout
+  for rule in estate.rules() {
+    lines = lines_of(rule, whole)
+    expect lines.flat_map(line => line.due_dates)
+      == dates_due(estate, rule, lines.filter_map(line => line.date))
+    expect lines_of(rule, shortened) == lines.filter(line => {
+      is_early = line.date is some(day) and day < estate.from()
+      not is_early or line.due_dates[0] < estate.today()
+    })
+  }
+}
+
+test "whatever --from is, each overdue date of a chosen site is printed" (
+  estate: Estate,
+  choice: SiteRows,
+) with scenarios {
+  chosen = choice.filter(row => estate.rules().any(rule => rule.site == row.site))
+  sheet = estate.files().run("{estate.arguments(estate.from())}{only_options(chosen)}").stdout
+  for rule in estate.rules() {
+    if not chosen.is_empty() and chosen.all(row => row.site != rule.site) { continue }
+    printed = lines_of(rule, sheet).flat_map(line => line.due_dates)
+    expect printed.filter(due => due < estate.today())
+      == dates_due(estate, rule, []).filter(due => due < estate.today())
+  }
 }

@@ -1,7 +1,10 @@
 // One crew's sheet, which `--only` chooses.
 import server/scenarios { CommandResult }
 import /src/sheets { rules_header }
+import ./support/estate { Estate, SiteRow, SiteRows, Spelling, only_options }
+import ./support/expected { expected_rows, expected_warnings }
 import ./support/files { Files, refused }
+import ./support/printed { lines_of, printed_rows }
 import ./support/samples { april }
 
 const four_sites_rules = """
@@ -144,4 +147,50 @@ test "a crew is still warned of a closure that may be its own, misspelled" with 
   outcome = files.run("{april} --only Pond{each("", " --sites sites")}")
   expect outcome.exit_code == 0 and outcome.stdout.starts_with("Mon 2027-04-05  Pond  Banks")
   expect outcome.stderr == "seasonal: warning: Pnod has a closure, but no rule names that site\n"
+}
+
+test "a crew's sheet is the whole calendar, cut down to its sites" (
+  estate: Estate,
+  first: Spelling,
+  others: SiteRows,
+) with scenarios {
+  rules = estate.rules()
+  last_rule = rules.last() else return
+  chosen = [SiteRow { site: last_rule.site, spelling: first }]
+    + others.filter(row => rules.any(rule => rule.site == row.site))
+
+  shown = chosen.map(row => row.site)
+  alone = Estate { ..estate, rule_rows: rules.filter(rule => shown.has(rule.site)) }
+  whole = estate.run(estate.from()).stdout
+  sheet = estate.files().run("{estate.arguments(estate.from())}{only_options(chosen)}")
+  for rule in rules {
+    expect lines_of(rule, sheet.stdout)
+      == if shown.has(rule.site) { lines_of(rule, whole) } else { [] }
+  }
+
+  expect printed_rows(sheet.stdout) == expected_rows(alone)
+
+  // The columns are as wide as if the other sites had no rules.
+  expect sheet == CommandResult {
+    stdout: alone.run(estate.from()).stdout,
+    stderr: expected_warnings(estate, shown),
+  }
+}
+
+test "a choice is refused just if no rule is at one of its sites" (estate: Estate, chosen: SiteRows)
+    with scenarios {
+  var stderr = ""
+  for at, row in chosen {
+    is_known = estate.rules().any(rule => rule.site == row.site)
+    if not is_known and chosen[..at].all(earlier => earlier.site != row.site) {
+      stderr += "seasonal: --only: no rule is at {row.site.spelled(row.spelling)}\n"
+    }
+  }
+
+  outcome = estate.files().run("{estate.arguments()}{only_options(chosen)}")
+  if stderr.is_empty() {
+    expect outcome.exit_code == 0
+  } else {
+    expect outcome == CommandResult { exit_code: 2, stderr }
+  }
 }

@@ -1,5 +1,7 @@
 // The list of sites that `--sites` gives.
 import server/scenarios { CommandResult }
+import ./support/estate { Estate, Site, SiteRow, SiteRows, Spelling, sites_file }
+import ./support/expected { expected_refusals }
 import ./support/files { Files, refused, rules_file }
 import ./support/samples { april, demo, march }
 
@@ -99,4 +101,30 @@ test "an unlisted name can't erase its refusal from a terminal" with scenarios {
   files = Files { rules: two_rules("North Meadow", "\"a\u{b}\u{1b}[2K\""), sites: demo.sites }
   expect files.run("{april} --sites sites")
     == refused("rules: a\\x0b\\x1b[2K isn't in the list of sites")
+}
+
+test "a list of sites refuses each unlisted site, and otherwise changes nothing" (
+  estate: Estate,
+  listed: SiteRows,
+) with scenarios {
+  rules = estate.rules().map(row => SiteRow { site: row.site, spelling: row.spelling })
+  closures = estate.closures.map(row => SiteRow { site: row.site, spelling: row.spelling })
+  stderr =
+    expected_refusals("rules", rules, listed) + expected_refusals("closures", closures, listed)
+
+  files = Files { ..estate.files(), sites: sites_file(listed) }
+  outcome = files.run("{estate.arguments(estate.from())} --sites sites")
+  if stderr.is_empty() {
+    expect outcome == estate.run(estate.from())
+  } else {
+    expect outcome == CommandResult { exit_code: 2, stderr }
+  }
+}
+
+test "a list of every site changes nothing, however it spells them" (
+  estate: Estate,
+  spelling: Spelling,
+) with scenarios {
+  sites = sites_file(Site.all.map(site => SiteRow { site, spelling }))
+  expect Files { ..estate.files(), sites }.run("{estate.arguments()} --sites sites") == estate.run()
 }

@@ -1,6 +1,7 @@
 // Generated estates, for tests of the whole command. An estate knows its sites and tasks as cases,
 // and only spells them as it writes its files, so it doesn't rely on how the code matches names.
 import time { Date }
+import server/scenarios { CommandResult }
 import /src/recurrence/closure { Barred, Closure }
 import /src/recurrence/days_off { Holiday }
 import /src/recurrence/examples { name_of, season_of }
@@ -10,6 +11,7 @@ import /src/recurrence/rule { Repeat, Rule, Work }
 import /src/recurrence/schedule { Schedule }
 import /src/recurrence/season { Season }
 import /src/recurrence/work_days { WorkDays, every_day }
+import ./files { Files }
 
 // There are few sites, tasks and days, so that records often meet. One site's name begins
 // another's.
@@ -164,7 +166,7 @@ fn name_cells(site: Site, task: Task, spelling: Spelling) -> Text {
   "{cell(site.spelled(spelling), spelling)},{cell(task.spelled(spelling), spelling)}"
 }
 
-pub fn Estate.rules_file(self) -> Text {
+fn Estate.rules_file(self) -> Text {
   var text = "site,task,work,repeat,interval,first,season,work_days,min_gap\n"
   for row in @rules() {
     text += "{name_cells(row.site, row.task, row.spelling)},{row.work.name},{row.repeat.name},"
@@ -176,7 +178,7 @@ pub fn Estate.rules_file(self) -> Text {
   text
 }
 
-pub fn Estate.done_file(self) -> Text {
+fn Estate.done_file(self) -> Text {
   var text = "site,task,date\n"
   for row in @completions {
     text += "{name_cells(row.site, row.task, row.spelling)},{on(row.day)}\n"
@@ -185,7 +187,7 @@ pub fn Estate.done_file(self) -> Text {
   text
 }
 
-pub fn Estate.closures_file(self) -> Text {
+fn Estate.closures_file(self) -> Text {
   var text = "site,bars,first,last\n"
   for row in @closures {
     site = cell(row.site.spelled(row.spelling), row.spelling)
@@ -195,7 +197,7 @@ pub fn Estate.closures_file(self) -> Text {
   text
 }
 
-pub fn Estate.days_off_file(self) -> Text {
+fn Estate.days_off_file(self) -> Text {
   var text = "first,last\n"
   for holiday in @holidays() { text += "{holiday.first},{holiday.last}\n" }
 
@@ -209,4 +211,31 @@ pub fn sites_file(rows: [SiteRow]) -> Text {
   }
 
   text
+}
+
+pub fn Estate.files(self) -> Files {
+  Files {
+    rules: @rules_file(),
+    done: @done_file(),
+    closures: @closures_file(),
+    off: @days_off_file(),
+  }
+}
+
+pub fn Estate.arguments(self, from: Date? = none) -> Text {
+  var arguments = "rules done closures --today {@today()} --through {@through()}"
+  if from is some(day) { arguments += " --from {day}" }
+  if not @holidays().is_empty() { arguments += " --days-off off" }
+  arguments
+}
+
+pub fn only_options(chosen: [SiteRow]) -> Text {
+  chosen.map(row => " --only \"{row.site.spelled(row.spelling)}\"").join("")
+}
+
+// Runs the command, which has to accept the estate.
+pub fn Estate.run(self, from: Date? = none) -> CommandResult {
+  outcome = @files().run(@arguments(from))
+  expect outcome.exit_code == 0
+  outcome
 }
