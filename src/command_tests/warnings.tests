@@ -2,7 +2,7 @@
 import server/scenarios { CommandResult }
 import /src/sheets { rules_header }
 import ./support/files { Files, rules_file }
-import ./support/samples { demo, march, march_visits }
+import ./support/samples { demo, march, march_visits, meadow, meadow_paths }
 
 test "a warning goes to standard error, and the calendar is still printed" with scenarios {
   closures = "site,bars,first,last\nNorth Medow,all,2027-03-01,2027-03-31\n"
@@ -10,6 +10,33 @@ test "a warning goes to standard error, and the calendar is still printed" with 
     stdout: march_visits,
     stderr: "seasonal: warning: North Medow has a closure, but no rule names that site\n",
   }
+}
+
+test "a later completion or a misspelled closure only gets a warning" with scenarios {
+  stdout = """
+    Mon 2027-03-01  Meadow  Paths  mowing
+    Mon 2027-03-15  Meadow  Paths  mowing
+    Mon 2027-03-29  Meadow  Paths  mowing
+
+    """
+
+  arguments = "rules done closures --today 2027-03-01 --through 2027-03-31"
+  done = "site,task,date\nMeadow,Paths,2027-03-20\n"
+  too_late = "Paths at Meadow is recorded as done on 2027-03-20, which is after today"
+  expect Files { rules: meadow.rules, done }.run(arguments)
+    == CommandResult { stdout, stderr: "seasonal: warning: {too_late}\n" }
+
+  rules = meadow.rules + meadow_paths.replace("Meadow", "Pond")
+  closures = "site,bars,first,last\nMedow,all,2027-03-10,2027-04-05\n"
+  no_rule = "Medow has a closure, but no rule names that site"
+  expect Files { rules, closures }.run("{arguments} --only Meadow")
+    == CommandResult { stdout, stderr: "seasonal: warning: {no_rule}\n" }
+}
+
+test "a warning's name is escaped if it begins like a JSON record" with scenarios {
+  closures = "site,bars,first,last\n\"\{\"\"a\",all,2027-03-01,2027-03-31\n"
+  expect Files { ..demo, closures }.run(march).stderr
+    == "seasonal: warning: \\x7b\"a has a closure, but no rule names that site\n"
 }
 
 test "a name can't erase its own warning from a terminal" with scenarios {
