@@ -6,9 +6,10 @@ import time { Date }
 import ./closure { Closure }
 import ./days_off { DaysOff, Holiday, no_days_off }
 import ./guarantees {
-  are_distinct, can_work, comes_too_soon, fixed_dates_never_shift, is_allowed, is_done_early,
-  is_too_close, keeps_promises,
+  are_distinct, comes_too_soon, fixed_dates_never_shift, is_allowed, keeps_promises,
+  only_the_allowed_days_matter,
 }
+import ./job { Job }
 import ./name { Name }
 import ./rule { Rule }
 import ./schedule { Schedule, Visit, plan }
@@ -49,9 +50,7 @@ pub fn Records.calendar(self, today: Date, through: Date) -> Calendar fails Dupl
     every task in result.tasks {
       key = TaskKey { site: task.rule.site.key, task: task.rule.task.key }
       is_latest(task.last_done, @completions, key, today)
-        and keeps_promises(
-          task.schedule, task.rule, task.last_done, @closures, @days_off, today, through,
-        )
+        and keeps_promises(task.schedule, @job(task.rule), task.last_done, today, through)
     }
   }
 
@@ -78,29 +77,18 @@ pub fn Records.calendar(self, today: Date, through: Date) -> Calendar fails Dupl
     done = last_done.get(task_key(rule.site, rule.task))
     closures = closures_at(closures_by_site, rule.site)
     schedule = plan(rule, done, closures, today, through, @days_off)
-    prove every day: Date {
-      is_allowed(rule, closures, @days_off, day) == is_allowed(rule, @closures, @days_off, day)
-    }
 
-    prove every day: Date {
-      is_too_close(rule, closures, @days_off, day) == is_too_close(rule, @closures, @days_off, day)
-    }
-
-    prove every day: Date {
-      is_done_early(rule, closures, @days_off, done, day)
-        == is_done_early(rule, @closures, @days_off, done, day)
-    }
-
-    prove every day: Date {
-      can_work(rule, closures, @days_off, today, day)
-        == can_work(rule, @closures, @days_off, today, day)
-    }
-
-    prove keeps_promises(schedule, rule, done, @closures, @days_off, today, through)
+    // For speed, `plan` was given only this site's closures, but the claims are about them all.
+    spec planned = Job { rule, closures, days_off: @days_off }
+    proof only_the_allowed_days_matter(schedule, planned, @job(rule), done, today, through)
     tasks.push(PlannedTask { rule, last_done: done, schedule })
   }
 
   Calendar { tasks }
+}
+
+spec fn Records.job(self, rule: Rule) -> Job {
+  Job { rule, closures: @closures, days_off: @days_off }
 }
 
 // Returns every visit in date order. Visits on the same day are in the rules' order.

@@ -33,17 +33,15 @@ pub proof fn every_entry_is_on_a_working_day(
 
   if records.calendar(today, through) returns calendar {
     prove every task in calendar.tasks {
-      every visit in task.schedule.visits {
-        is_allowed(task.rule, records.closures, records.days_off, visit.date)
-      }
+      every visit in task.schedule.visits { is_allowed(records.job(task.rule), visit.date) }
     }
 
     prove every entry in task_by_task(calendar.tasks) {
-      is_allowed(entry.rule, records.closures, records.days_off, entry.visit.date)
+      is_allowed(records.job(entry.rule), entry.visit.date)
     }
 
     prove every entry in calendar.entries() {
-      is_allowed(entry.rule, records.closures, records.days_off, entry.visit.date)
+      is_allowed(records.job(entry.rule), entry.visit.date)
     }
   }
 }
@@ -66,8 +64,7 @@ pub proof fn no_fixed_date_is_lost(
   require every done in records.completions {
     if done.site.key == rule.site.key and done.task.key == rule.task.key {
       done.date > today
-        or (done.date < day
-          and not comes_too_soon(rule, records.closures, records.days_off, done.date, day))
+        or (done.date < day and not comes_too_soon(records.job(rule), done.date, day))
     }
   }
 
@@ -79,9 +76,7 @@ pub proof fn no_fixed_date_is_lost(
   if records.calendar(today, through) returns calendar {
     spec task = calendar.tasks[at]
     prove task.rule == rule
-    fixed_dates_never_shift(
-      task.schedule, rule, task.last_done, records.closures, records.days_off, today, through, day,
-    )
+    fixed_dates_never_shift(task.schedule, records.job(rule), task.last_done, today, through, day)
     visits_are_listed(calendar.tasks, at)
   }
 }

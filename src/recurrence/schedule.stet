@@ -7,6 +7,7 @@ import ./guarantees {
   is_allowed, is_done_early, is_too_close, keeps_promises, take_all_due,
 }
 import ./interval { landings_are_far_enough }
+import ./job { Job }
 import ./rule { Rule }
 
 // One trip to the site, which does the work of every date in `due_dates`. Those are in order.
@@ -41,16 +42,24 @@ pub fn plan(
   through: Date,
   days_off: DaysOff = no_days_off,
 ) -> Schedule {
+  spec job = Job { rule, closures, days_off }
+
   // Only work that has been done by today settles anything.
   claim if last_done is some(day) and day <= today {
-    keeps_promises(result, rule, day, closures, days_off, today, through)
+    keeps_promises(result, job, day, today, through)
   } else {
-    keeps_promises(result, rule, none, closures, days_off, today, through)
+    keeps_promises(result, job, none, today, through)
   }
 
   latest = if last_done is some(day) and day <= today { last_done } else { none }
+  plan_day_by_day(Job { rule, closures, days_off }, latest, today, through)
+}
+
+fn plan_day_by_day(job: Job, latest: Date?, today: Date, through: Date) -> Schedule {
+  claim keeps_promises(result, job, latest, today, through)
+
   var visits = List<Visit>(), waiting = List<Date>(), done = latest, earliest = today
-  start = latest else rule.first
+  start = latest else job.rule.first
   for at, day in start.through(through) {
     invariant done == done_after(visits, visits.size, latest)
     invariant every visit in visits {
@@ -60,15 +69,15 @@ pub fn plan(
     invariant earliest >= today
     invariant every other: Date {
       if time.days_between(start, other) >= at and other < earliest {
-        not can_work(rule, closures, days_off, today, other)
+        not can_work(job, today, other)
       }
     }
 
     // The visits so far already keep their promises.
-    invariant are_allowed(visits, rule, closures, days_off, today)
-    invariant are_prompt(visits, rule, closures, days_off, today)
+    invariant are_allowed(visits, job, today)
+    invariant are_prompt(visits, job, today)
     invariant are_distinct(visits)
-    invariant take_all_due(visits, rule, latest, closures, days_off)
+    invariant take_all_due(visits, job, latest)
     invariant every i in 0..waiting.size {
       every j in 0..i { waiting[j] < waiting[i] }
     }
@@ -76,28 +85,24 @@ pub fn plan(
     invariant every other: Date {
       waiting.has(other)
         == (time.days_between(start, other) < at
-          and rule.is_due(other, done)
-          and not is_done_early(rule, closures, days_off, latest, other))
+          and job.rule.is_due(other, done)
+          and not is_done_early(job, latest, other))
     }
 
     invariant every due in waiting {
       every other: Date {
-        if due <= other and time.days_between(start, other) < at {
-          not can_work(rule, closures, days_off, today, other)
-        }
+        if due <= other and time.days_between(start, other) < at { not can_work(job, today, other) }
       }
     }
 
-    if rule.is_due(day, done) and not was_done_early(rule, closures, days_off, latest, day) {
-      waiting.push(day)
-    }
+    if job.rule.is_due(day, done) and not was_done_early(job, latest, day) { waiting.push(day) }
 
-    if not waiting.is_empty() and day >= earliest and allows_work(rule, closures, days_off, day) {
-      if date_to_join(rule, closures, days_off, day) is some(due) {
+    if not waiting.is_empty() and day >= earliest and allows_work(job, day) {
+      if date_to_join(job, day) is some(due) {
         earliest = due
       } else {
         // This step keeps the proof quick.
-        prove is_all_due(waiting, rule, latest, closures, days_off, done, day)
+        prove is_all_due(waiting, job, latest, done, day)
         visits.push(Visit { date: day, due_dates: replace(edit waiting, []) })
         done = day
       }
@@ -108,72 +113,64 @@ pub fn plan(
 }
 
 // Whether the job was last done so shortly before `due` that it counts for that date too.
-fn was_done_early(
-  rule: Rule,
-  closures: [Closure],
-  days_off: DaysOff,
-  last_done: Date?,
-  due: Date,
-) -> Bool {
+fn was_done_early(job: Job, last_done: Date?, due: Date) -> Bool {
   claim if not (last_done is some(done) and due <= done) {
-    result == is_done_early(rule, closures, days_off, last_done, due)
+    result == is_done_early(job, last_done, due)
   }
 
-  gap_matters(rule)
-    and last_done is some(done)
-    and falls_in_gap(rule, closures, days_off, done, due)
+  gap_matters(job.rule) and last_done is some(done) and falls_in_gap(job, done, due)
 }
 
 // Returns a fixed rule's next due date, if a visit on `day` would be too close to that date's.
-fn date_to_join(rule: Rule, closures: [Closure], days_off: DaysOff, day: Date) -> Date? {
-  claim (result is not none) == is_too_close(rule, closures, days_off, day)
+fn date_to_join(job: Job, day: Date) -> Date? {
+  claim (result is not none) == is_too_close(job, day)
   claim if result is some(next) {
     every later: Date {
-      if day <= later < next { is_too_close(rule, closures, days_off, later) }
+      if day <= later < next { is_too_close(job, later) }
     }
   }
 
-  if not gap_matters(rule) { return none }
+  if not gap_matters(job.rule) { return none }
 
   // A gap is no longer than the interval, so the dates after this one are all far enough away.
-  due = try rule.interval.next_landing(rule.first, try day.plus_days(1))
+  due = try job.rule.interval.next_landing(job.rule.first, try day.plus_days(1))
   prove every other: Date {
-    if due < other and rule.interval.lands_on(rule.first, other) {
-      time.days_between(due, other) >= rule.min_gap
+    if due < other and job.rule.interval.lands_on(job.rule.first, other) {
+      time.days_between(due, other) >= job.rule.min_gap
     }
   } by {
-    landings_are_far_enough(rule.interval, rule.first, due, other)
+    landings_are_far_enough(job.rule.interval, job.rule.first, due, other)
   }
 
-  if rule.season.has(due) and falls_in_gap(rule, closures, days_off, day, due) { due } else { none }
+  if job.rule.season.has(due) and falls_in_gap(job, day, due) { due } else { none }
 }
 
 // Most rules have no gap to keep, and this spares them the searches.
 fn gap_matters(rule: Rule) -> Bool { rule.repeat is :fixed and rule.min_gap > 1 }
 
 // Whether the first allowed day from `due` on is fewer than `min_gap` days after `done`.
-fn falls_in_gap(rule: Rule, closures: [Closure], days_off: DaysOff, done: Date, due: Date) -> Bool {
-  claim result == comes_too_soon(rule, closures, days_off, done, due)
+fn falls_in_gap(job: Job, done: Date, due: Date) -> Bool {
+  claim result == comes_too_soon(job, done, due)
 
   var day = due
-  while time.days_between(done, day) < rule.min_gap {
+  while time.days_between(done, day) < job.rule.min_gap {
     invariant due <= day
     invariant every other: Date {
-      if due <= other < day { not is_allowed(rule, closures, days_off, other) }
+      if due <= other < day { not is_allowed(job, other) }
     }
 
-    if allows_work(rule, closures, days_off, day) { return true }
+    if allows_work(job, day) { return true }
     day = day.plus_days(1) else break
   }
 
   false
 }
 
-fn allows_work(rule: Rule, closures: [Closure], days_off: DaysOff, day: Date) -> Bool {
-  claim result == is_allowed(rule, closures, days_off, day)
+fn allows_work(job: Job, day: Date) -> Bool {
+  claim result == is_allowed(job, day)
 
-  rule.season.has(day)
-    and not closures.any(closure => closure.forbids(rule, day))
-    and rule.work_days.has(day)
-    and not days_off.has(day)
+  job.rule.season.has(day)
+    and not job.closures.any(closure => closure.forbids(job.rule, day))
+    and job.rule.work_days.has(day)
+    and not job.days_off.has(day)
 }

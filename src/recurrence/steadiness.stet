@@ -6,32 +6,30 @@ part of guarantees
 // rule.
 pub proof fn visits_keep_their_gap(
   schedule: Schedule,
-  rule: Rule,
+  job: Job,
   last_done: Date?,
-  closures: [Closure],
-  days_off: DaysOff,
   today: Date,
   through: Date,
   at: Int,
 ) {
-  require keeps_promises(schedule, rule, last_done, closures, days_off, today, through)
+  require keeps_promises(schedule, job, last_done, today, through)
   require 0 <= at < schedule.visits.size
 
   spec visit = schedule.visits[at]
   spec previous = done_after(schedule.visits, at, last_done)
 
-  claim if previous is some(done) { time.days_between(done, visit.date) >= rule.min_gap }
+  claim if previous is some(done) { time.days_between(done, visit.date) >= job.rule.min_gap }
 
   if previous is some(done) {
     spec due = visit.due_dates[0]
     prove visit.due_dates.has(due)
-    prove due <= visit.date and rule.is_due(due, done)
-    if rule.repeat is :after_done {
-      span_is_long_enough(rule.interval, done, due)
+    prove due <= visit.date and job.rule.is_due(due, done)
+    if job.rule.repeat is :after_done {
+      span_is_long_enough(job.rule.interval, done, due)
     } else {
-      prove not is_done_early(rule, closures, days_off, last_done, due)
-      prove if at > 0 { not is_too_close(rule, closures, days_off, done) }
-      prove not comes_too_soon(rule, closures, days_off, done, due)
+      prove not is_done_early(job, last_done, due)
+      prove if at > 0 { not is_too_close(job, done) }
+      prove not comes_too_soon(job, done, due)
     }
   }
 }
@@ -40,17 +38,15 @@ pub proof fn visits_keep_their_gap(
 pub proof fn another_end_changes_no_visit(
   schedule: Schedule,
   other: Schedule,
-  rule: Rule,
+  job: Job,
   last_done: Date?,
-  closures: [Closure],
-  days_off: DaysOff,
   today: Date,
   through: Date,
   other_through: Date,
   at: Int,
 ) {
-  require keeps_promises(schedule, rule, last_done, closures, days_off, today, through)
-  require keeps_promises(other, rule, last_done, closures, days_off, today, other_through)
+  require keeps_promises(schedule, job, last_done, today, through)
+  require keeps_promises(other, job, last_done, today, other_through)
   require 0 <= at < schedule.visits.size and schedule.visits[at].date <= other_through
 
   spec visit = schedule.visits[at]
@@ -63,10 +59,8 @@ pub proof fn another_end_changes_no_visit(
     another_end_changes_no_visit(
       schedule,
       other,
-      rule,
+      job,
       last_done,
-      closures,
-      days_off,
       today,
       through,
       other_through,
@@ -79,12 +73,12 @@ pub proof fn another_end_changes_no_visit(
   spec done = done_after(schedule.visits, at, last_done)
   prove at <= other.visits.size and done_after(other.visits, at, last_done) == done
   prove visit.due_dates.has(due)
-  prove can_work(rule, closures, days_off, today, visit.date)
+  prove can_work(job, today, visit.date)
   prove not other.waiting.has(due)
 
   spec twin = other.visits[at]
   prove twin.due_dates.has(twin.due_dates[0])
-  prove can_work(rule, closures, days_off, today, twin.date)
+  prove can_work(job, today, twin.date)
   prove if visit.date <= twin.date {
     twin.due_dates.has(due)
   } else {
@@ -99,69 +93,61 @@ pub proof fn another_end_changes_no_visit(
 pub proof fn making_a_visit_changes_no_later_one(
   before: Schedule,
   after: Schedule,
-  rule: Rule,
+  job: Job,
   last_done: Date?,
-  closures: [Closure],
-  days_off: DaysOff,
   today: Date,
   through: Date,
   at: Int,
 ) {
-  require keeps_promises(before, rule, last_done, closures, days_off, today, through)
+  require keeps_promises(before, job, last_done, today, through)
   require 0 <= at < before.visits.size
 
   spec made = before.visits[at].date
 
-  require keeps_promises(after, rule, made, closures, days_off, made, through)
+  require keeps_promises(after, job, made, made, through)
 
   claim after.visits == before.visits[at + 1..]
 
   spec rest = Schedule { visits: before.visits[at + 1..], waiting: before.waiting }
-  the_rest_keeps_promises(before, rule, last_done, closures, days_off, today, through, at)
+  the_rest_keeps_promises(before, job, last_done, today, through, at)
   prove every i in 0..rest.visits.size {
     i < after.visits.size and after.visits[i] == rest.visits[i]
   } by {
-    another_end_changes_no_visit(
-      rest, after, rule, made, closures, days_off, made, through, through, i,
-    )
+    another_end_changes_no_visit(rest, after, job, made, made, through, through, i)
   }
 
   if after.visits.size > rest.visits.size {
-    another_end_changes_no_visit(
-      after, rest, rule, made, closures, days_off, made, through, through, rest.visits.size,
-    )
+    another_end_changes_no_visit(after, rest, job, made, made, through, through, rest.visits.size)
   }
 }
 
 proof fn the_rest_keeps_promises(
   before: Schedule,
-  rule: Rule,
+  job: Job,
   last_done: Date?,
-  closures: [Closure],
-  days_off: DaysOff,
   today: Date,
   through: Date,
   at: Int,
 ) {
-  require keeps_promises(before, rule, last_done, closures, days_off, today, through)
+  require keeps_promises(before, job, last_done, today, through)
   require 0 <= at < before.visits.size
 
   spec visit = before.visits[at]
   spec made = visit.date
   spec rest = Schedule { visits: before.visits[at + 1..], waiting: before.waiting }
 
-  claim keeps_promises(rest, rule, made, closures, days_off, made, through)
+  claim keeps_promises(rest, job, made, made, through)
 
   // Neither the old completion nor the new one settles a date after the visit.
   prove visit.due_dates.has(visit.due_dates[0])
-  prove not is_too_close(rule, closures, days_off, made)  // Otherwise it wouldn't have been made.
+  prove not is_too_close(job, made)  // Otherwise it wouldn't have been made.
   prove every day: Date {
-    if day > made { not is_done_early(rule, closures, days_off, last_done, day) }
+    if day > made { not is_done_early(job, last_done, day) }
   }
 
   prove every day: Date {
-    if rule.repeat is :after_done or rule.is_due(day, made) {
-      not is_done_early(rule, closures, days_off, made, day)
+    if job.rule.repeat is :after_done or job.rule.is_due(day, made) {
+      not is_done_early(job, made, day)
     }
   }
 
