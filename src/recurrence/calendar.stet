@@ -12,7 +12,7 @@ import ./guarantees {
 import ./job { Job }
 import ./name { Name }
 import ./rule { Rule }
-import ./schedule { Schedule, Visit, plan }
+import ./schedule { Schedule, Visit, plan_job }
 
 pub data Completion { site: Name, task: Name, date: Date }
 
@@ -69,24 +69,25 @@ pub fn Records.calendar(self, today: Date, through: Date) -> Calendar fails Dupl
   }
 
   refuse_duplicates(@rules)
-  last_done = latest_completions(@completions, today)
+  last_done_by_task = latest_completions(@completions, today)
   closures_by_site = @closures.group_by(closure => closure.site.key)
 
   var tasks = List<PlannedTask>()
   for rule in @rules {
-    done = last_done.get(task_key(rule.site, rule.task))
-    closures = closures_at(closures_by_site, rule.site)
-    schedule = plan(rule, done, closures, today, through, @days_off)
+    last_done = last_done_by_task.get(task_key(rule.site, rule.task))
+    job = Job { rule, closures: closures_at(closures_by_site, rule.site), days_off: @days_off }
+    schedule = plan_job(job, last_done, today, through)
 
-    // For speed, `plan` was given only this site's closures, but the claims are about them all.
-    spec planned = Job { rule, closures, days_off: @days_off }
-    proof only_the_allowed_days_matter(schedule, planned, @job(rule), done, today, through)
-    tasks.push(PlannedTask { rule, last_done: done, schedule })
+    // For speed, `job` has only its own site's closures, but the claims are about every closure.
+    // The others forbid none of its days.
+    proof only_the_allowed_days_matter(schedule, job, @job(rule), last_done, today, through)
+    tasks.push(PlannedTask { rule, last_done, schedule })
   }
 
   Calendar { tasks }
 }
 
+// The rule with all of the closures, whatever their sites.
 spec fn Records.job(self, rule: Rule) -> Job {
   Job { rule, closures: @closures, days_off: @days_off }
 }

@@ -1,4 +1,5 @@
-// What a schedule promises, in the terms that the claims on `plan` and `calendar` use.
+// What a schedule promises, in the terms that the claims on `plan` and `calendar` use. Throughout,
+// `last_done` is the task's latest completion, which is never a visit that is only planned.
 part steadiness
 
 import time { Date }
@@ -14,14 +15,14 @@ pub spec fn keeps_promises(
   through: Date,
 ) -> Bool {
   visits = schedule.visits
-  done = done_after(visits, visits.size, last_done)
+  previous = done_after(visits, visits.size, last_done)
   are_allowed(visits, job, today)
     and (every visit in visits { visit.date <= through })
     and are_prompt(visits, job, today)
     and must_wait(schedule.waiting, job, today, through)
     and are_distinct(visits)
     and take_all_due(visits, job, last_done)
-    and is_all_due(schedule.waiting, job, last_done, done, through)
+    and is_all_due(schedule.waiting, job, last_done, previous, through)
 }
 
 pub spec fn is_allowed(job: Job, day: Date) -> Bool {
@@ -92,23 +93,31 @@ pub spec fn done_after(visits: [Visit], count: Int, last_done: Date?) -> Date? {
   if 1 <= count <= visits.size { visits[count - 1].date } else { last_done }
 }
 
-// `dates` has each date up to `end` that has fallen due since `done`, once and in order, except
+// `dates` has each date up to `end` that has fallen due since `previous`, once and in order, except
 // for any that was done early.
-pub spec fn is_all_due(dates: [Date], job: Job, last_done: Date?, done: Date?, end: Date) -> Bool {
+pub spec fn is_all_due(
+  dates: [Date],
+  job: Job,
+  last_done: Date?,
+  previous: Date?,
+  end: Date,
+) -> Bool {
   (every i in 0..dates.size {
     every j in 0..i { dates[j] < dates[i] }
   })
     and every day: Date {
       dates.has(day)
-        == (day <= end and job.rule.is_due(day, done) and not is_done_early(job, last_done, day))
+        == (day <= end
+          and job.rule.is_due(day, previous)
+          and not is_done_early(job, last_done, day))
     }
 }
 
 // Each visit takes in exactly what has fallen due since the one before.
 pub spec fn take_all_due(visits: [Visit], job: Job, last_done: Date?) -> Bool {
   every i in 0..visits.size {
-    done = done_after(visits, i, last_done)
-    is_all_due(visits[i].due_dates, job, last_done, done, visits[i].date)
+    previous = done_after(visits, i, last_done)
+    is_all_due(visits[i].due_dates, job, last_done, previous, visits[i].date)
   }
 }
 

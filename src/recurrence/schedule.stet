@@ -31,9 +31,7 @@ pub fn Visit.replaces(self) -> List<Date> {
 }
 
 // Plans a task from `today` up to and including `through`, supposing that each visit is made on
-// its day. Work that is overdue, or due on a day that isn't allowed, piles up until a day when it
-// can be done, and one visit then clears it all. If that visit would be too close to the next, the
-// work waits for the next. A `last_done` after today counts as none.
+// its day. A `last_done` after today counts as none.
 pub fn plan(
   rule: Rule,
   last_done: Date?,
@@ -42,33 +40,41 @@ pub fn plan(
   through: Date,
   days_off: DaysOff = no_days_off,
 ) -> Schedule {
-  spec job = Job { rule, closures, days_off }
-
   // Only work that has been done by today settles anything.
   claim if last_done is some(day) and day <= today {
-    keeps_promises(result, job, day, today, through)
+    keeps_promises(result, Job { rule, closures, days_off }, day, today, through)
   } else {
-    keeps_promises(result, job, none, today, through)
+    keeps_promises(result, Job { rule, closures, days_off }, none, today, through)
   }
 
-  latest = if last_done is some(day) and day <= today { last_done } else { none }
-  plan_day_by_day(Job { rule, closures, days_off }, latest, today, through)
+  job = Job { rule, closures, days_off }
+  is_done_by_today = last_done is some(day) and day <= today
+  plan_job(job, if is_done_by_today { last_done } else { none }, today, through)
 }
 
-fn plan_day_by_day(job: Job, latest: Date?, today: Date, through: Date) -> Schedule {
-  claim keeps_promises(result, job, latest, today, through)
+// Walks through the days, from the latest completion on. Work that is overdue, or due on a day that
+// isn't allowed, piles up until a day when it can be done, and one visit then clears it all. If
+// that visit would be too close to the next, the work waits for the next.
+internal fn plan_job(job: Job, last_done: Date?, today: Date, through: Date) -> Schedule {
+  claim keeps_promises(result, job, last_done, today, through)
 
-  var visits = List<Visit>(), waiting = List<Date>(), done = latest, earliest = today
-  start = latest else job.rule.first
+  var visits = List<Visit>(), waiting = List<Date>()
+  var previous = last_done  // It moves on to each visit that is planned, and `last_done` doesn't.
+
+  // No visit is made before today, or before a date that the waiting work has to join. Keeping that
+  // date is only a shortcut: without it, each day until then would search the whole gap again.
+  var not_before = today
+
+  start = last_done else job.rule.first
   for at, day in start.through(through) {
-    invariant done == done_after(visits, visits.size, latest)
+    invariant previous == done_after(visits, visits.size, last_done)
     invariant every visit in visits {
       time.days_between(start, visit.date) < at and visit.date <= through
     }
 
-    invariant earliest >= today
+    invariant not_before >= today
     invariant every other: Date {
-      if time.days_between(start, other) >= at and other < earliest {
+      if time.days_between(start, other) >= at and other < not_before {
         not can_work(job, today, other)
       }
     }
@@ -77,7 +83,7 @@ fn plan_day_by_day(job: Job, latest: Date?, today: Date, through: Date) -> Sched
     invariant are_allowed(visits, job, today)
     invariant are_prompt(visits, job, today)
     invariant are_distinct(visits)
-    invariant take_all_due(visits, job, latest)
+    invariant take_all_due(visits, job, last_done)
     invariant every i in 0..waiting.size {
       every j in 0..i { waiting[j] < waiting[i] }
     }
@@ -85,8 +91,8 @@ fn plan_day_by_day(job: Job, latest: Date?, today: Date, through: Date) -> Sched
     invariant every other: Date {
       waiting.has(other)
         == (time.days_between(start, other) < at
-          and job.rule.is_due(other, done)
-          and not is_done_early(job, latest, other))
+          and job.rule.is_due(other, previous)
+          and not is_done_early(job, last_done, other))
     }
 
     invariant every due in waiting {
@@ -95,16 +101,18 @@ fn plan_day_by_day(job: Job, latest: Date?, today: Date, through: Date) -> Sched
       }
     }
 
-    if job.rule.is_due(day, done) and not was_done_early(job, latest, day) { waiting.push(day) }
+    if job.rule.is_due(day, previous) and not was_done_early(job, last_done, day) {
+      waiting.push(day)
+    }
 
-    if not waiting.is_empty() and day >= earliest and allows_work(job, day) {
+    if not waiting.is_empty() and day >= not_before and allows_work(job, day) {
       if date_to_join(job, day) is some(due) {
-        earliest = due
+        not_before = due
       } else {
         // This step keeps the proof quick.
-        prove is_all_due(waiting, job, latest, done, day)
+        prove is_all_due(waiting, job, last_done, previous, day)
         visits.push(Visit { date: day, due_dates: replace(edit waiting, []) })
-        done = day
+        previous = day
       }
     }
   }
