@@ -38,12 +38,13 @@ pub fn warnings_for(chosen: [Name], take all: List<Warning>) -> List<Warning> {
 
   if chosen.is_empty() { return all }
   keys = Set.of(chosen.map(site => site.key))
-  prove every warning: Warning { is_for(warning, keys) == concerns(warning, chosen) }
-  all.retain(warning => is_for(warning, keys))
+  prove every warning: Warning { compute_concerns(warning, keys) == concerns(warning, chosen) }
+  all.retain(warning => compute_concerns(warning, keys))
   all
 }
 
-fn is_for(warning: Warning, site_keys: Set<Text>) -> Bool {
+// The code for `concerns`, once some sites have been chosen.
+fn compute_concerns(warning: Warning, site_keys: Set<Text>) -> Bool {
   match warning {
     // This may be a chosen site's closure, misspelled, so every crew has to hear of it.
     :closure_at_unknown_site(_) => true

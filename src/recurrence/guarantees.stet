@@ -16,7 +16,7 @@ pub spec fn keeps_promises(
 ) -> Bool {
   visits = schedule.visits
   previous = done_after(visits, visits.size, last_done)
-  are_allowed(visits, job, today)
+  can_work_on_all(visits, job, today)
     and (every visit in visits { visit.date <= through })
     and are_prompt(visits, job, today)
     and must_wait(schedule.waiting, job, today, through)
@@ -52,12 +52,12 @@ pub spec fn is_too_close(job: Job, day: Date) -> Bool {
     and any due: Date { job.rule.is_due(due, day) and comes_too_soon(job, day, due) }
 }
 
+// A visit needs more than an allowed day: it can't be in the past, or too close to the next one.
 pub spec fn can_work(job: Job, today: Date, day: Date) -> Bool {
   day >= today and is_allowed(job, day) and not is_too_close(job, day)
 }
 
-// Each visit is on a day when the work is allowed.
-pub spec fn are_allowed(visits: [Visit], job: Job, today: Date) -> Bool {
+pub spec fn can_work_on_all(visits: [Visit], job: Job, today: Date) -> Bool {
   every visit in visits { can_work(job, today, visit.date) }
 }
 
@@ -162,7 +162,7 @@ proof fn regular_days_are_not_too_close(job: Job, day: Date) {
 }
 
 // A fixed rule's dates don't depend on the closures: the schedule lists a date if and only if the
-// rule alone makes it due. If that day is open, it has its own visit, whatever was deferred before.
+// rule alone makes it due. If that day is allowed, it has its own visit, whatever was deferred.
 pub proof fn fixed_dates_never_shift(
   schedule: Schedule,
   job: Job,

@@ -1,9 +1,10 @@
-// Plans the visits of one task.
+// Plans the visits of one task. Each `compute_x` is the code for the spec function `x` in
+// guarantees.stet. They're written apart, so that one slip can't change both.
 import time { Date }
 import ./closure { Closure }
 import ./days_off { DaysOff, no_days_off }
 import ./guarantees {
-  are_allowed, are_distinct, are_prompt, can_work, comes_too_soon, done_after, is_all_due,
+  can_work_on_all, are_distinct, are_prompt, can_work, comes_too_soon, done_after, is_all_due,
   is_allowed, is_done_early, is_too_close, keeps_promises, take_all_due,
 }
 import ./interval { landings_are_far_enough }
@@ -80,7 +81,7 @@ internal fn plan_job(job: Job, last_done: Date?, today: Date, through: Date) -> 
     }
 
     // The visits so far already keep their promises.
-    invariant are_allowed(visits, job, today)
+    invariant can_work_on_all(visits, job, today)
     invariant are_prompt(visits, job, today)
     invariant are_distinct(visits)
     invariant take_all_due(visits, job, last_done)
@@ -101,11 +102,11 @@ internal fn plan_job(job: Job, last_done: Date?, today: Date, through: Date) -> 
       }
     }
 
-    if job.rule.is_due(day, previous) and not was_done_early(job, last_done, day) {
+    if job.rule.is_due(day, previous) and not compute_is_done_early(job, last_done, day) {
       waiting.push(day)
     }
 
-    if not waiting.is_empty() and day >= not_before and allows_work(job, day) {
+    if not waiting.is_empty() and day >= not_before and compute_is_allowed(job, day) {
       if date_to_join(job, day) is some(due) {
         not_before = due
       } else {
@@ -121,12 +122,12 @@ internal fn plan_job(job: Job, last_done: Date?, today: Date, through: Date) -> 
 }
 
 // Whether the job was last done so shortly before `due` that it counts for that date too.
-fn was_done_early(job: Job, last_done: Date?, due: Date) -> Bool {
+fn compute_is_done_early(job: Job, last_done: Date?, due: Date) -> Bool {
   claim if not (last_done is some(done) and due <= done) {
     result == is_done_early(job, last_done, due)
   }
 
-  gap_matters(job.rule) and last_done is some(done) and falls_in_gap(job, done, due)
+  gap_matters(job.rule) and last_done is some(done) and compute_comes_too_soon(job, done, due)
 }
 
 // Returns a fixed rule's next due date, if a visit on `day` would be too close to that date's.
@@ -150,14 +151,14 @@ fn date_to_join(job: Job, day: Date) -> Date? {
     landings_are_far_enough(job.rule.interval, job.rule.first, due, other)
   }
 
-  if job.rule.season.has(due) and falls_in_gap(job, day, due) { due } else { none }
+  if job.rule.season.has(due) and compute_comes_too_soon(job, day, due) { due } else { none }
 }
 
 // Most rules have no gap to keep, and this spares them the searches.
 fn gap_matters(rule: Rule) -> Bool { rule.repeat is :fixed and rule.min_gap > 1 }
 
 // Whether the first allowed day from `due` on is fewer than `min_gap` days after `done`.
-fn falls_in_gap(job: Job, done: Date, due: Date) -> Bool {
+fn compute_comes_too_soon(job: Job, done: Date, due: Date) -> Bool {
   claim result == comes_too_soon(job, done, due)
 
   var day = due
@@ -167,14 +168,14 @@ fn falls_in_gap(job: Job, done: Date, due: Date) -> Bool {
       if due <= other < day { not is_allowed(job, other) }
     }
 
-    if allows_work(job, day) { return true }
+    if compute_is_allowed(job, day) { return true }
     day = day.plus_days(1) else break
   }
 
   false
 }
 
-fn allows_work(job: Job, day: Date) -> Bool {
+fn compute_is_allowed(job: Job, day: Date) -> Bool {
   claim result == is_allowed(job, day)
 
   job.rule.season.has(day)

@@ -69,7 +69,9 @@ pub fn find(records: Records, today: Date) -> List<Warning> {
   }
 
   for rule in records.rules {
-    if start_of_gap(rule, today) is some(from) { warnings.push(:no_date_in_season(rule, from)) }
+    if next_date_if_out_of_season(rule, today) is some(from) {
+      warnings.push(:no_date_in_season(rule, from))
+    }
   }
 
   warnings
@@ -77,7 +79,7 @@ pub fn find(records: Records, today: Date) -> List<Warning> {
 
 // Returns a fixed rule's next date, if that and all its dates in the next four years are out of
 // season.
-fn start_of_gap(rule: Rule, today: Date) -> Date? {
+fn next_date_if_out_of_season(rule: Rule, today: Date) -> Date? {
   claim every from: Date { (result == from) == is_out_of_season(rule, today, from) }
 
   if rule.repeat is :after_done { return none }

@@ -56,7 +56,7 @@ test "among several rules, each unknown name is reported once, as it was first s
 }
 
 // Returns the date in a fixed rule's warning, or "" if it gets none.
-fn gap_from(interval: Str, first: Str, season: Str, today: Str) -> Text {
+fn warned_from(interval: Str, first: Str, season: Str, today: Str) -> Text {
   records = Records { rules: [mowing(:fixed, interval, first, season)] }
   match find(records, date(today)) {
     [] => ""
@@ -67,26 +67,26 @@ fn gap_from(interval: Str, first: Str, season: Str, today: Str) -> Text {
 
 test "a date in season counts up to 1,461 days after the next date, and no later" {
   // Both rules' second dates are March 1, since 2100 isn't a leap year.
-  expect gap_from("1461 days", "2097-02-28", "03-01..10-31", "2027-01-06") == ""
-  expect gap_from("1462 days", "2027-02-28", "03-01..10-31", "2027-01-06") == "2027-02-28"
+  expect warned_from("1461 days", "2097-02-28", "03-01..10-31", "2027-01-06") == ""
+  expect warned_from("1462 days", "2027-02-28", "03-01..10-31", "2027-01-06") == "2027-02-28"
 }
 
 test "a date that is today counts, and one that was yesterday doesn't" {
-  expect gap_from("52 weeks", "2027-03-01", "03-01..10-31", "2027-03-01") == ""
-  expect gap_from("52 weeks", "2027-03-01", "03-01..10-31", "2027-03-02") == "2028-02-28"
-  expect gap_from("52 weeks", "2027-03-01", "03-01..10-31", "2028-02-28") == "2028-02-28"
+  expect warned_from("52 weeks", "2027-03-01", "03-01..10-31", "2027-03-01") == ""
+  expect warned_from("52 weeks", "2027-03-01", "03-01..10-31", "2027-03-02") == "2028-02-28"
+  expect warned_from("52 weeks", "2027-03-01", "03-01..10-31", "2028-02-28") == "2028-02-28"
 }
 
 test "a date that a short month moves is in season only where it lands" {
-  expect gap_from("1 year", "2028-02-29", "02-29..02-29", "2028-03-01") == ""
-  expect gap_from("1 month", "2027-01-31", "04-30..04-30", "2027-02-01") == ""
-  expect gap_from("1 month", "2027-01-31", "03-28..03-30", "2027-02-01") == "2027-02-28"
+  expect warned_from("1 year", "2028-02-29", "02-29..02-29", "2028-03-01") == ""
+  expect warned_from("1 month", "2027-01-31", "04-30..04-30", "2027-02-01") == ""
+  expect warned_from("1 month", "2027-01-31", "03-28..03-30", "2027-02-01") == "2027-02-28"
 }
 
 test "a rule has no dates after the year 9999" {
-  expect gap_from("1 day", "2027-01-01", "03-01..10-31", "9999-12-31") == "9999-12-31"
-  expect gap_from("9000 years", "2027-02-15", "03-01..10-31", "2027-02-15") == "2027-02-15"
-  expect gap_from("9000 years", "2027-02-15", "03-01..10-31", "2027-02-16") == ""
+  expect warned_from("1 day", "2027-01-01", "03-01..10-31", "9999-12-31") == "9999-12-31"
+  expect warned_from("9000 years", "2027-02-15", "03-01..10-31", "2027-02-15") == "2027-02-15"
+  expect warned_from("9000 years", "2027-02-15", "03-01..10-31", "2027-02-16") == ""
 }
 
 test "the rules' warnings come last and in the rules' order, whatever was done or closed" {

@@ -37,7 +37,7 @@ pub table SeasonChoice | cell: Str {
   all_year             | "01-01..12-31"
   ends_soon            | "11-01..01-20"
   starts_late          | "01-10..02-29"
-  has_a_gap            | "02-01..01-05"
+  has_a_break          | "02-01..01-05"
 }
 
 pub data RuleRow {
