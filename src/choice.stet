@@ -1,10 +1,10 @@
 // Cuts the estate's output down to the sites that `--only` chooses. The whole estate is checked and
 // planned first, so a choice can't move a date or hide a fault. Choosing no site keeps them all.
 import ./recurrence/calendar { Calendar }
+import ./recurrence/matching { has_site, is_among, unknown_names }
 import ./recurrence/name { Name }
 import ./recurrence/rule { Rule }
-import ./recurrence/sites { unlisted }
-import ./recurrence/warnings { Warning, has_site }
+import ./recurrence/warnings { Warning }
 
 // It has each name once, as it was first typed.
 pub data UnmatchedNames { names: List<Name> }
@@ -14,13 +14,11 @@ pub fn check_names(chosen: [Name], rules: [Rule]) fails UnmatchedNames {
   claim succeeds == every name in chosen { has_site(rules, name) }
   claim if fails UnmatchedNames { names } {
     (every name in names { chosen.has(name) and not has_site(rules, name) })
-      and every name in chosen {
-        has_site(rules, name) or any other in names { other.key == name.key }
-      }
+      and every name in chosen { has_site(rules, name) or is_among(name, names) }
   }
 
   if chosen.is_empty() { return }
-  names = unlisted(chosen, rules.map(rule => rule.site))
+  names = unknown_names(chosen, rules.map(rule => rule.site))
   if not names.is_empty() { fail UnmatchedNames { names } }
 }
 
@@ -69,9 +67,7 @@ pub spec fn is_cut_from(sheet: Calendar, whole: Calendar, chosen: [Name]) -> Boo
   sheet.tasks == whole.tasks.filter(task => is_shown(task.rule.site, chosen))
 }
 
-spec fn is_shown(site: Name, chosen: [Name]) -> Bool {
-  chosen.is_empty() or any name in chosen { name.key == site.key }
-}
+spec fn is_shown(site: Name, chosen: [Name]) -> Bool { chosen.is_empty() or is_among(site, chosen) }
 
 spec fn concerns(warning: Warning, chosen: [Name]) -> Bool {
   match warning {

@@ -9,9 +9,10 @@ import ./choice { UnmatchedNames }
 import ./input
 import ./recurrence/calendar { Records }
 import ./recurrence/days_off { DaysOff }
+import ./recurrence/matching { has_site }
 import ./recurrence/name { Name }
 import ./recurrence/sites { UnlistedSites, are_all_listed, check_sites }
-import ./recurrence/warnings { Warning, has_site, warns_of_site }
+import ./recurrence/warnings { Warning, warns_of_site }
 import ./report
 
 // Prints a calendar of mowing and inspections that keeps clear of nesting closures.

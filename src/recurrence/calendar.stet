@@ -10,6 +10,7 @@ import ./guarantees {
   only_the_allowed_days_matter,
 }
 import ./job { Job }
+import ./matching { TaskKey, compute_task_key, task_key }
 import ./name { Name }
 import ./rule { Rule }
 import ./schedule { Schedule, Visit, plan_job }
@@ -38,17 +39,13 @@ pub DuplicateTask is Shown {
   fn text(self) -> Text { "there are two rules for {@task} at {@site}" }
 }
 
-pub data TaskKey { site: Text, task: Text }
-
-pub fn task_key(site: Name, task: Name) -> TaskKey { TaskKey { site: site.key, task: task.key } }
-
 // Plans from `today` up to and including `through`. Completions dated after today don't count.
 pub fn Records.calendar(self, today: Date, through: Date) -> Calendar fails DuplicateTask {
   claim fails == has_duplicate(@rules)
   claim if succeeds { result.tasks.map(task => task.rule) == @rules }
   claim if succeeds {
     every task in result.tasks {
-      key = TaskKey { site: task.rule.site.key, task: task.rule.task.key }
+      key = task_key(task.rule.site, task.rule.task)
       is_latest(task.last_done, @completions, key, today)
         and keeps_promises(task.schedule, @job(task.rule), task.last_done, today, through)
     }
@@ -74,7 +71,7 @@ pub fn Records.calendar(self, today: Date, through: Date) -> Calendar fails Dupl
 
   var tasks = List<PlannedTask>()
   for rule in @rules {
-    last_done = last_done_by_task.get(task_key(rule.site, rule.task))
+    last_done = last_done_by_task.get(compute_task_key(rule.site, rule.task))
     job = Job { rule, closures: closures_at(closures_by_site, rule.site), days_off: @days_off }
     schedule = plan_job(job, last_done, today, through)
 
@@ -141,7 +138,7 @@ spec fn is_in_rule_order(tasks: [PlannedTask], first: Entry, second: Entry) -> B
 spec fn has_duplicate(rules: [Rule]) -> Bool {
   any i in 0..rules.size {
     any j in 0..i {
-      rules[i].site.key == rules[j].site.key and rules[i].task.key == rules[j].task.key
+      task_key(rules[i].site, rules[i].task) == task_key(rules[j].site, rules[j].task)
     }
   }
 }
@@ -151,7 +148,7 @@ fn refuse_duplicates(rules: [Rule]) {
 
   var seen = Set<TaskKey>()
   for rule in rules {
-    if not seen.add(task_key(rule.site, rule.task)) {
+    if not seen.add(compute_task_key(rule.site, rule.task)) {
       fail DuplicateTask { site: rule.site, task: rule.task }
     }
   }
@@ -169,7 +166,7 @@ spec fn is_latest(latest: Date?, completions: [Completion], key: TaskKey, today:
 }
 
 spec fn counts_for(done: Completion, key: TaskKey, today: Date) -> Bool {
-  done.site.key == key.site and done.task.key == key.task and done.date <= today
+  task_key(done.site, done.task) == key and done.date <= today
 }
 
 fn latest_completions(completions: [Completion], today: Date) -> Map<TaskKey, Date> {
@@ -182,7 +179,7 @@ fn latest_completions(completions: [Completion], today: Date) -> Map<TaskKey, Da
     }
 
     if completion.date > today { continue }
-    key = task_key(completion.site, completion.task)
+    key = compute_task_key(completion.site, completion.task)
     if latest.get(key) is some(date) and date >= completion.date { continue }
     latest[key] = completion.date
   }

@@ -62,7 +62,7 @@ pub proof fn no_fixed_date_is_lost(
   require rule.repeat is :fixed
   require rule.interval.lands_on(rule.first, day) and rule.season.has(day) and day <= through
   require every done in records.completions {
-    if done.site.key == rule.site.key and done.task.key == rule.task.key {
+    if task_key(done.site, done.task) == task_key(rule.site, rule.task) {
       done.date > today
         or (done.date < day and not comes_too_soon(records.job(rule), done.date, day))
     }
@@ -89,8 +89,8 @@ pub proof fn no_task_has_two_entries_on_a_day(records: Records, today: Date, thr
   if records.calendar(today, through) returns calendar { bookings_are_distinct(calendar.tasks) }
 }
 
-spec fn booking(entry: Entry) -> (Text, Text, Date) {
-  (entry.rule.site.key, entry.rule.task.key, entry.visit.date)
+spec fn booking(entry: Entry) -> (TaskKey, Date) {
+  (task_key(entry.rule.site, entry.rule.task), entry.visit.date)
 }
 
 proof fn visits_are_listed(tasks: [PlannedTask], at: Int) {
@@ -104,7 +104,7 @@ proof fn visits_are_listed(tasks: [PlannedTask], at: Int) {
 }
 
 proof fn bookings_are_distinct(tasks: [PlannedTask]) {
-  require tasks.all_distinct(task => (task.rule.site.key, task.rule.task.key))
+  require tasks.all_distinct(task => task_key(task.rule.site, task.rule.task))
   require every task in tasks { are_distinct(task.schedule.visits) }
 
   claim task_by_task(tasks).all_distinct(entry => booking(entry))

@@ -2,7 +2,8 @@
 // aren't refused, since a list of closures may cover other people's sites and a log may have
 // retired tasks. But each could be a slip that leaves birds unprotected or a job undone.
 import time { Date }
-import ./calendar { Completion, Records, TaskKey, task_key }
+import ./calendar { Completion, Records }
+import ./matching { TaskKey, compute_task_key, has_site, has_task, task_key }
 import ./name { Name }
 import ./rule { Rule }
 
@@ -23,7 +24,8 @@ pub fn find(records: Records, today: Date) -> List<Warning> {
   }
 
   claim every done in records.completions {
-    has_task(records.rules, done) or warns_of_task(result, done)
+    key = task_key(done.site, done.task)
+    has_task(records.rules, key) or warns_of_task(result, key)
   }
 
   claim every done in records.completions {
@@ -54,14 +56,13 @@ pub fn find(records: Records, today: Date) -> List<Warning> {
     if seen_sites.add(closure.site.key) { warnings.push(:closure_at_unknown_site(closure.site)) }
   }
 
-  var seen_tasks = Set.of(records.rules.map(rule => task_key(rule.site, rule.task)))
+  var seen_tasks = Set.of(records.rules.map(rule => compute_task_key(rule.site, rule.task)))
   for completion in records.completions {
-    invariant every done: Completion {
-      seen_tasks.has(TaskKey { site: done.site.key, task: done.task.key })
-        == (has_task(records.rules, done) or warns_of_task(warnings, done))
+    invariant every key: TaskKey {
+      seen_tasks.has(key) == (has_task(records.rules, key) or warns_of_task(warnings, key))
     }
 
-    if seen_tasks.add(task_key(completion.site, completion.task)) {
+    if seen_tasks.add(compute_task_key(completion.site, completion.task)) {
       warnings.push(:completion_of_unknown_task(completion))
     }
 
@@ -101,20 +102,6 @@ fn next_date_if_out_of_season(rule: Rule, today: Date) -> Date? {
   start
 }
 
-pub spec fn has_site(rules: [Rule], site: Name) -> Bool {
-  any rule in rules { rule.site.key == site.key }
-}
-
-spec fn has_task(rules: [Rule], done: Completion) -> Bool {
-  any rule in rules {
-    rule.site.key == done.site.key and rule.task.key == done.task.key
-  }
-}
-
-spec fn is_same_task(a: Completion, b: Completion) -> Bool {
-  a.site.key == b.site.key and a.task.key == b.task.key
-}
-
 // The rule is fixed, `from` is its first date on or after today, and neither that nor any of its
 // dates in the next 1,461 days is in season.
 spec fn is_out_of_season(rule: Rule, today: Date, from: Date) -> Bool {
@@ -134,9 +121,9 @@ pub spec fn warns_of_site(warnings: [Warning], site: Name) -> Bool {
   }
 }
 
-spec fn warns_of_task(warnings: [Warning], done: Completion) -> Bool {
+spec fn warns_of_task(warnings: [Warning], key: TaskKey) -> Bool {
   any warning in warnings {
-    warning is :completion_of_unknown_task(other) and is_same_task(other, done)
+    warning is :completion_of_unknown_task(other) and task_key(other.site, other.task) == key
   }
 }
 
@@ -145,7 +132,7 @@ spec fn is_true(warning: Warning, records: Records, today: Date) -> Bool {
     :closure_at_unknown_site(site) => not has_site(records.rules, site)
       and any closure in records.closures { closure.site == site }
     :completion_of_unknown_task(done) =>
-      not has_task(records.rules, done) and records.completions.has(done)
+      not has_task(records.rules, task_key(done.site, done.task)) and records.completions.has(done)
     :completion_in_future(done) => done.date > today and records.completions.has(done)
     :no_date_in_season(rule, from) =>
       records.rules.has(rule) and is_out_of_season(rule, today, from)
@@ -162,8 +149,8 @@ spec fn has_no_repeats(warnings: [Warning]) -> Bool {
 spec fn is_repeat(a: Warning, b: Warning) -> Bool {
   match a {
     :closure_at_unknown_site(site) => b is :closure_at_unknown_site(other) and other.key == site.key
-    :completion_of_unknown_task(done) =>
-      b is :completion_of_unknown_task(other) and is_same_task(other, done)
+    :completion_of_unknown_task(done) => b is :completion_of_unknown_task(other)
+      and task_key(other.site, other.task) == task_key(done.site, done.task)
     :completion_in_future(_) | :no_date_in_season(_, _) => false
   }
 }
