@@ -5,13 +5,13 @@ import system
 import time { Date }
 import unix { Stderr }
 import zone
-import ./choice { UnmatchedNames }
+import ./choice
 import ./input
-import ./recurrence/calendar { Records }
+import ./recurrence/calendar { Calendar, Records }
 import ./recurrence/days_off { DaysOff }
 import ./recurrence/matching { has_site }
 import ./recurrence/name { Name }
-import ./recurrence/sites { UnlistedSites, are_all_listed, check_sites }
+import ./recurrence/sites { are_all_listed, check_sites }
 import ./recurrence/warnings { Warning, warns_of_site }
 import ./report
 
@@ -41,21 +41,69 @@ Options is cli.Cli {
   only as "--only SITE"
 }
 
-type Refusal { message: Text }
+// Why there is no calendar. Each message is printed on a line of its own.
+type Refusal { messages: List<Text> }
+type Dates { today: Date, from: Date, through: Date }
 type Output { warnings: List<Warning>, calendar: Text }
 
-fn load<T: Owned, E: Shown>(file: cli.File, parse: fn(Str) -> List<T> fails E) -> List<T> {
-  text = io.read_text(file.path()) catch e { fail Refusal { message: e.unquoted() } }
-  parse(text) catch e { fail Refusal { message: "{file.text()}: {e}" } }
-}
-
-fn load_days_off(files: [cli.File]) -> DaysOff {
-  DaysOff.of(files.flat_map(file => load(file, input.read_holidays)))
-}
+fn Refusal.new(message: Str) -> Refusal { Refusal { messages: [message] } }
 
 fn local_today() -> Date {
-  here = zone.local(system.time_zone()) catch e { fail Refusal { message: "{e}" } }
+  here = zone.local(system.time_zone()) catch e { fail Refusal("{e}") }
   here.to_local(Clock.now()).date
+}
+
+fn settle_dates(options: Options) -> Dates {
+  today = options.today else local_today()
+  from = options.from else today
+  if from < today {
+    fail Refusal("--from is before today, {today}; to plan from then, use --today")
+  }
+
+  if options.through < from {
+    fail Refusal("--through is before the calendar's first day, {from}")
+  }
+
+  Dates { today, from, through: options.through }
+}
+
+fn load<T: Owned, E: Shown>(file: cli.File, parse: fn(Str) -> List<T> fails E) -> List<T> {
+  text = io.read_text(file.path()) catch e { fail Refusal(e.unquoted()) }
+  parse(text) catch e { fail Refusal("{file.text()}: {e}") }
+}
+
+fn load_records(options: Options) -> Records {
+  Records {
+    rules: load(options.rules, input.read_rules),
+    completions: load(options.done, input.read_completions),
+    closures: load(options.closures, input.read_closures),
+    days_off: DaysOff.of(options.days_off.flat_map(file => load(file, input.read_holidays))),
+  }
+}
+
+fn unlisted_messages(file: cli.File, unlisted: [Name]) -> List<Text> {
+  unlisted.map(site => "{file.text()}: {site} isn't in the list of sites")
+}
+
+fn refuse_unlisted_sites(options: Options, records: Records) {
+  file = options.sites else return
+  listed = load(file, input.read_sites)
+  check_sites(records, listed) catch e {
+    in_rules = unlisted_messages(options.rules, e.in_rules)
+    fail Refusal { messages: in_rules + unlisted_messages(options.closures, e.in_closures) }
+  }
+}
+
+fn plan_calendar(options: Options, records: Records, dates: Dates) -> Calendar {
+  records.calendar(dates.today, dates.through) catch e {
+    fail Refusal("{options.rules.text()}: {e}")
+  }
+}
+
+fn refuse_unmatched_names(options: Options, records: Records) {
+  choice.check_names(options.only, records.rules) catch e {
+    fail Refusal { messages: e.names.map(name => "--only: no rule is at {name}") }
+  }
 }
 
 fn prepare_output(options: Options) -> Output {
@@ -85,70 +133,40 @@ fn prepare_output(options: Options) -> Output {
     }
   }
 
-  today = options.today else local_today()
-  from = options.from else today
-  if from < today {
-    fail Refusal { message: "--from is before today, {today}; to plan from then, use --today" }
-  }
-
-  if options.through < from {
-    fail Refusal { message: "--through is before the calendar's first day, {from}" }
-  }
-
-  records = Records {
-    rules: load(options.rules, input.read_rules),
-    completions: load(options.done, input.read_completions),
-    closures: load(options.closures, input.read_closures),
-    days_off: load_days_off(options.days_off),
-  }
-
-  if options.sites is some(file) { check_sites(records, load(file, input.read_sites)) }
-
-  calendar = records.calendar(today, options.through) catch e {
-    fail Refusal { message: "{options.rules.text()}: {e}" }
-  }
-
-  choice.check_names(options.only, records.rules)
+  // Each of these steps can refuse, and the first that does is the only one that the user hears of.
+  // So their order is part of the command's behavior, as is the order in which the files load.
+  dates = settle_dates(options)
+  records = load_records(options)
+  refuse_unlisted_sites(options, records)
+  whole = plan_calendar(options, records, dates)  // This refuses two rules for one task.
+  refuse_unmatched_names(options, records)
 
   Output {
-    warnings: choice.warnings_for(options.only, warnings.find(records, today)),
-    calendar: report.render(choice.calendar_for(options.only, calendar), today, from),
+    warnings: choice.warnings_for(options.only, warnings.find(records, dates.today)),
+    calendar: report.render(choice.calendar_for(options.only, whole), dates.today, dates.from),
   }
+}
+
+// A message may have a name from a file in it, so it's escaped, or that could erase the line.
+fn error_line(message: Str, label: LogLine = "") -> LogLine {
+  "seasonal: {label}{system.unquoted_line(message)}"
 }
 
 // The warnings go first, since a calendar without them could ignore a closure in silence.
 // `Log.line` wouldn't say if one was lost.
 fn print_output(output: Output) {
   for warning in output.warnings {
-    line: LogLine = "seasonal: warning: {system.unquoted_line(warning.text())}"
+    line = error_line(warning.text(), label: "warning: ")
     if Stderr.write("{line}\n") is :failed(reason) { fail io.error("standard error", reason) }
   }
 
   io.with_stdout(add => add(output.calendar))
 }
 
-fn log_unlisted(file: cli.File, unlisted: [Name]) {
-  for site in unlisted {
-    message = "{file.text()}: {site} isn't in the list of sites"
-    Log.line("seasonal: {system.unquoted_line(message)}")
-  }
-}
-
 fn main() -> u8 {
   options = cli.read<Options>("seasonal") catch e { return cli.report(e) }
-  output = prepare_output(options) catch e {
-    match e {
-      Refusal(refusal) => Log.line("seasonal: {system.unquoted_line(refusal.message)}")
-      UnlistedSites(unlisted) => {
-        log_unlisted(options.rules, unlisted.in_rules)
-        log_unlisted(options.closures, unlisted.in_closures)
-      }
-      UnmatchedNames(unmatched) => for name in unmatched.names {
-        message = "--only: no rule is at {name}"
-        Log.line("seasonal: {system.unquoted_line(message)}")
-      }
-    }
-
+  output = prepare_output(options) catch refusal {
+    for message in refusal.messages { Log.line(error_line(message)) }
     return 2
   }
 
