@@ -1,6 +1,6 @@
 // `--from` hides earlier visits, but never overdue work.
 import server/scenarios { CommandResult }
-import ./support/estate { Estate, SiteRows, only_options }
+import ./support/estate { Estate, SpelledSites, only_options }
 import ./support/expected { dates_due }
 import ./support/files { Files, rules_file }
 import ./support/printed { lines_of }
@@ -61,7 +61,7 @@ test "each due date is printed once, and --from hides only earlier visits that a
 
 test "whatever --from is, each overdue date of a chosen site is printed" (
   estate: Estate,
-  choice: SiteRows,
+  choice: SpelledSites,
 ) with scenarios {
   chosen = choice.filter(row => estate.rules().any(rule => rule.site == row.site))
   sheet = estate.files().run("{estate.arguments(estate.from())}{only_options(chosen)}").stdout

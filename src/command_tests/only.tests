@@ -1,7 +1,7 @@
 // One crew's sheet, which `--only` chooses.
 import server/scenarios { CommandResult }
 import /src/sheets { rules_header }
-import ./support/estate { Estate, SiteRow, SiteRows, Spelling, only_options }
+import ./support/estate { Estate, SpelledSite, SpelledSites, Spelling, only_options }
 import ./support/expected { expected_rows, expected_warnings }
 import ./support/files { Files, refused }
 import ./support/printed { lines_of, printed_rows }
@@ -152,11 +152,11 @@ test "a crew is still warned of a closure that may be its own, misspelled" with 
 test "a crew's sheet is the whole calendar, cut down to its sites" (
   estate: Estate,
   first: Spelling,
-  others: SiteRows,
+  others: SpelledSites,
 ) with scenarios {
   rules = estate.rules()
   last_rule = rules.last() else return
-  chosen = [SiteRow { site: last_rule.site, spelling: first }]
+  chosen = [SpelledSite { site: last_rule.site, spelling: first }]
     + others.filter(row => rules.any(rule => rule.site == row.site))
 
   shown = chosen.map(row => row.site)
@@ -177,8 +177,10 @@ test "a crew's sheet is the whole calendar, cut down to its sites" (
   }
 }
 
-test "a choice is refused just if no rule is at one of its sites" (estate: Estate, chosen: SiteRows)
-    with scenarios {
+test "a choice is refused just if no rule is at one of its sites" (
+  estate: Estate,
+  chosen: SpelledSites,
+) with scenarios {
   var stderr = ""
   for at, row in chosen {
     is_known = estate.rules().any(rule => rule.site == row.site)

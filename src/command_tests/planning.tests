@@ -1,7 +1,8 @@
 // The dates in the calendar: some worked examples, and then what holds for any estate.
 import time
 import server/scenarios { CommandResult }
-import /src/recurrence/model { on, weekday }
+import /src/recurrence/examples { on }
+import /src/recurrence/model { weekday }
 import /src/sheets { rules_header }
 import ./support/estate { Day, Estate }
 import ./support/expected { expected_rows, expected_warnings }
@@ -114,8 +115,8 @@ test "no printed visit is in a closure, however the site is spelled" (estate: Es
   for rule in estate.rules() {
     days = lines_of(rule, stdout).filter_map(line => line.date)
     for closure in estate.closures {
-      if closure.site == rule.site and ["all", rule.work.name].has(closure.bars.name) {
-        expect not days.any(day => on(closure.first) <= day <= on(closure.last()))
+      if closure.at.site == rule.site and ["all", rule.sketch.work.name].has(closure.bars.name) {
+        expect not days.any(day => on(closure.first) <= day <= on(closure.first + closure.length))
       }
     }
   }
@@ -127,10 +128,8 @@ test "printed visits keep to working days, and keep their gap" (estate: Estate) 
     var previous = estate.last_done(rule)
     for day in lines_of(rule, stdout).filter_map(line => line.date) {
       expect not estate.holidays().any(holiday => holiday.first <= day <= holiday.last)
-      if rule.work_days is some(days) { expect days.is_worked[weekday(day)] }
-      if previous is some(done) {
-        expect time.days_between(done, day) >= rule.gap.days(rule.interval())
-      }
+      if rule.sketch.work_days is some(days) { expect days.is_worked[weekday(day)] }
+      if previous is some(done) { expect time.days_between(done, day) >= rule.sketch.min_gap() }
 
       previous = day
     }

@@ -1,6 +1,6 @@
 // The list of sites that `--sites` gives.
 import server/scenarios { CommandResult }
-import ./support/estate { Estate, Site, SiteRow, SiteRows, Spelling, sites_file }
+import ./support/estate { Estate, Site, SpelledSite, SpelledSites, Spelling, sites_file }
 import ./support/expected { expected_refusals }
 import ./support/files { Files, refused, rules_file }
 import ./support/samples { april, demo, march }
@@ -105,10 +105,10 @@ test "an unlisted name can't erase its refusal from a terminal" with scenarios {
 
 test "a list of sites refuses each unlisted site, and otherwise changes nothing" (
   estate: Estate,
-  listed: SiteRows,
+  listed: SpelledSites,
 ) with scenarios {
-  rules = estate.rules().map(row => SiteRow { site: row.site, spelling: row.spelling })
-  closures = estate.closures.map(row => SiteRow { site: row.site, spelling: row.spelling })
+  rules = estate.rules().map(row => SpelledSite { site: row.site, spelling: row.spelling })
+  closures = estate.closures.map(closure => closure.at)
   stderr =
     expected_refusals("rules", rules, listed) + expected_refusals("closures", closures, listed)
 
@@ -125,6 +125,6 @@ test "a list of every site changes nothing, however it spells them" (
   estate: Estate,
   spelling: Spelling,
 ) with scenarios {
-  sites = sites_file(Site.all.map(site => SiteRow { site, spelling }))
+  sites = sites_file(Site.all.map(site => SpelledSite { site, spelling }))
   expect Files { ..estate.files(), sites }.run("{estate.arguments()} --sites sites") == estate.run()
 }

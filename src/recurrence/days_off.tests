@@ -1,5 +1,5 @@
-import ./examples { date, dates_text, holiday }
-import ./model { HolidaySketch, on }
+import ./examples { date, dates_text, holiday, on }
+import ./model { TaskHoliday }
 
 test "both ends of a holiday are off, even if it overlaps or holds another" {
   var holidays = [
@@ -15,7 +15,7 @@ test "both ends of a holiday are off, even if it overlaps or holds another" {
   expect dates_text(march.filter(day => days_off.has(day))) == "03-02 03-03 03-04 03-05 03-06 03-08"
 }
 
-test "a day is off just when it's in a holiday" (sketches: List<HolidaySketch>) {
+test "a day is off just when it's in a holiday" (sketches: List<TaskHoliday>) {
   holidays = sketches.map(sketch => sketch.holiday())
   days_off = DaysOff.of(holidays)
   for day in on(-1).through(on(500)) {

@@ -53,3 +53,8 @@ pub fn holiday(first: Str, last: Str) -> Holiday {
 pub fn completed(site: Str, task: Str, day: Str) -> Completion {
   Completion { site: name_of(site), task: name_of(task), date: date(day) }
 }
+
+pub fn plus(day: Date, days: Int) -> Date { day.plus_days(days) else panic("tests stay near 2027") }
+
+// Generated dates count from this origin, which is just before a new year with a leap day.
+pub fn on(offset: Int) -> Date { plus(date("2027-12-29"), offset) }

@@ -3,60 +3,34 @@
 // warning about seasons has a model here too.
 import time { Date }
 import ./calendar { Completion, Records }
-import ./closure { Barred, Closure }
+import ./closure { Closure }
 import ./days_off { DaysOff, Holiday }
-import ./examples { closed, date, mowing, name_of }
-import ./interval { Interval, Unit }
-import ./rule { Repeat, Rule, Work }
+import ./examples { closed, date, mowing, on, plus }
+import ./interval { Interval }
+import ./rule { Repeat, Rule }
 import ./schedule { Schedule, Visit, plan }
 import ./season { Season, all_year }
+import ./sketches { ClosureSketch, HolidaySketch, RuleSketch, UpTo }
 import ./warnings
-import ./work_days { WorkDays, every_day }
 
-// Days from an origin. The range takes in two new years and a leap day.
-type Offset = Int where 0 <= it <= 450
-type Length = Int where 0 <= it <= 90
-type ShortLength = Int where 0 <= it <= 16
-type SmallCount = Int where 1 <= it <= 10
+// One task's days take in two new years and a leap day.
+const last_offset = 450
 
-// A gap is counted from one end or the other of what its interval allows.
-pub type GapChoice = blank | short(Length) | long(Length)
+type Offset = UpTo<last_offset>
+type IsElsewhere = Bool
 
-pub fn GapChoice.days(self, interval: Interval) -> Int {
-  longest = interval.count * match interval.unit {
-    :day => 1
-    :week => 7
-    :month => 28
-    :year => 365
-  }
+data TaskRule { sketch: RuleSketch<10>, season: Season? }
+type TaskClosure = ClosureSketch<IsElsewhere, last_offset, 90>
+pub type TaskHoliday = HolidaySketch<last_offset, 16>
 
-  match self {
-    :blank => 1
-    :short(days) => 1 + days % longest
-    :long(days) => longest - days % longest
-  }
+fn TaskRule.starting(self, first: Date) -> Rule {
+  @sketch.rule("Meadow", "Paths", first, @season else all_year)
 }
 
-data RuleSketch {
-  work: Work,
-  repeat: Repeat,
-  count: SmallCount,
-  unit: Unit,
-  season: Season?,
-  work_days: WorkDays? = none,
-  gap: GapChoice = :blank,
+fn closure_from(sketch: TaskClosure) -> Closure {
+  is_elsewhere = sketch.at
+  sketch.closure(if is_elsewhere { "Pond" } else { "Meadow" })
 }
-
-data ClosureSketch { is_elsewhere: Bool, bars: Barred, first: Offset, length: Length }
-pub data HolidaySketch { first: Offset, length: ShortLength }
-
-pub fn HolidaySketch.holiday(self) -> Holiday {
-  Holiday { first: on(@first), last: on(@first + @length) }
-}
-
-fn plus(day: Date, days: Int) -> Date { day.plus_days(days) else panic("tests stay near 2027") }
-
-pub fn on(offset: Int) -> Date { plus(date("2027-12-29"), offset) }
 
 // Counts from 0 for Monday. The origin is a Wednesday.
 pub fn weekday(day: Date) -> Int { (time.days_between(on(0), day) + 2).floor_mod(7) }
@@ -193,40 +167,16 @@ pub fn out_of_season_from(rule: Rule, today: Date) -> Date? {
   from
 }
 
-fn rule_from(sketch: RuleSketch, first: Date) -> Rule {
-  interval = Interval { count: sketch.count, unit: sketch.unit }
-  Rule {
-    site: name_of("Meadow"),
-    task: name_of("Paths"),
-    work: sketch.work,
-    repeat: sketch.repeat,
-    interval,
-    first,
-    season: sketch.season else all_year,
-    work_days: sketch.work_days else every_day,
-    min_gap: sketch.gap.days(interval),
-  }
-}
-
-fn closure_from(sketch: ClosureSketch) -> Closure {
-  Closure {
-    site: name_of(if sketch.is_elsewhere { "Pond" } else { "Meadow" }),
-    bars: sketch.bars,
-    first: on(sketch.first),
-    last: on(sketch.first + sketch.length),
-  }
-}
-
 test "a plan matches the model" (
-  sketch: RuleSketch,
-  spans: List<ClosureSketch>,
-  breaks: List<HolidaySketch>,
+  task: TaskRule,
+  spans: List<TaskClosure>,
+  breaks: List<TaskHoliday>,
   first: Offset,
   done: Offset?,
   today: Offset,
   days_ahead: Offset,
 ) {
-  rule = rule_from(sketch, on(first))
+  rule = task.starting(on(first))
   closures = spans.map(closure_from)
   holidays = breaks.map(span => span.holiday())
   last_done = done.map(offset => on(offset))
@@ -236,13 +186,13 @@ test "a plan matches the model" (
 }
 
 test "a task that is planned alone gets the schedule that the whole calendar gives it" (
-  sketch: RuleSketch,
-  spans: List<ClosureSketch>,
+  task: TaskRule,
+  spans: List<TaskClosure>,
   first: Offset,
   done: Offset,
   today: Offset,
 ) {
-  rule = rule_from(sketch, on(first))
+  rule = task.starting(on(first))
   closures = spans.map(closure_from)
   completions: List<Completion> = [Completion { site: rule.site, task: rule.task, date: on(done) }]
   calendar = Records { rules: [rule], completions, closures }.calendar(on(today), on(600))
@@ -264,12 +214,12 @@ test "dates wait in order when overlapping closures run past the calendar's end"
 }
 
 test "making the first visit on its day leaves the rest of the plan as it was" (
-  sketch: RuleSketch,
-  spans: List<ClosureSketch>,
-  breaks: List<HolidaySketch>,
+  task: TaskRule,
+  spans: List<TaskClosure>,
+  breaks: List<TaskHoliday>,
   today: Offset,
 ) {
-  rule = rule_from(sketch, on(0))
+  rule = task.starting(on(0))
   closures = spans.map(closure_from)
   days_off = DaysOff.of(breaks.map(span => span.holiday()))
   before = plan(rule, none, closures, on(today), on(800), days_off)
@@ -279,16 +229,16 @@ test "making the first visit on its day leaves the rest of the plan as it was" (
 }
 
 test "every way of closing days in a short stretch matches the model" {
-  sketch = RuleSketch {
+  sketch = RuleSketch<10> {
     work: :mowing,
     repeat: each(Repeat.all),
     count: each(1, 2, 3),
     unit: :day,
-    season: Season.read(each("01-01..12-31", "12-30..01-04", "01-02..12-30")),
     gap: :short(each(0..3)),
   }
 
-  rule = rule_from(sketch, on(0))
+  season = Season.read(each("01-01..12-31", "12-30..01-04", "01-02..12-30"))
+  rule = TaskRule { sketch, season }.starting(on(0))
   for pattern in 0..256 {
     var closures = List<Closure>()
     for offset in 0..8 {
@@ -306,13 +256,13 @@ type LongCount = Int where 1 <= it <= 400
 type LongOffset = Int where 0 <= it <= 4000
 
 test "the warning about a rule's season matches the model" (
-  sketch: RuleSketch,
+  task: TaskRule,
   count: LongCount,
   first: LongOffset,
   today: LongOffset,
 ) {
-  interval = Interval { count, unit: sketch.unit }
-  rule = Rule { ..rule_from(sketch, on(first)), interval, min_gap: sketch.gap.days(interval) }
+  interval = Interval { count, unit: task.sketch.unit }
+  rule = Rule { ..task.starting(on(first)), interval, min_gap: task.sketch.gap.days(interval) }
   found = warnings.find(Records { rules: [rule] }, on(today))
   expect found == match out_of_season_from(rule, on(today)) {
     some(from) => [warnings.Warning.no_date_in_season(rule, from)]

@@ -2,15 +2,14 @@
 // and only spells them as it writes its files, so it doesn't rely on how the code matches names.
 import time { Date }
 import server/scenarios { CommandResult }
-import /src/recurrence/closure { Barred, Closure }
+import /src/recurrence/closure { Closure }
 import /src/recurrence/days_off { Holiday }
-import /src/recurrence/examples { name_of, season_of }
-import /src/recurrence/interval { Interval, Unit }
-import /src/recurrence/model { GapChoice, model, on }
-import /src/recurrence/rule { Repeat, Rule, Work }
+import /src/recurrence/examples { on, season_of }
+import /src/recurrence/model { model }
+import /src/recurrence/rule { Rule }
 import /src/recurrence/schedule { Schedule }
-import /src/recurrence/season { Season }
-import /src/recurrence/work_days { WorkDays, every_day }
+import /src/recurrence/sketches { ClosureSketch, HolidaySketch, RuleSketch, UpTo }
+import /src/sheets { rules_header }
 import ./files { Files }
 
 // There are few sites, tasks and days, so that records often meet. One site's name begins
@@ -29,9 +28,9 @@ pub table Task | usual: Str     | capitals: Str  | split_accent: Str | pasted: S
 pub type Spelling = usual | capitals | split_accent | padded | pasted
 
 // The days start on 2027-12-29, and take in a new year and a leap day.
-pub type Day = Int where 0 <= it <= 70
-type Length = Int where 0 <= it <= 40
-type SmallCount = Int where 1 <= it <= 4
+const last_day = 70
+
+pub type Day = UpTo<last_day>
 
 pub table SeasonChoice | cell: Str {
   all_year             | "01-01..12-31"
@@ -40,38 +39,33 @@ pub table SeasonChoice | cell: Str {
   has_a_break          | "02-01..01-05"
 }
 
-pub data RuleRow {
+pub data EstateRule {
   site: Site,
   task: Task,
   spelling: Spelling,
-  work: Work,
-  repeat: Repeat,
-  count: SmallCount,
-  unit: Unit,
+  sketch: RuleSketch<4>,
   first: Day,
   season: SeasonChoice,
-  work_days: WorkDays?,
-  gap: GapChoice,
 }
 
-pub data DoneRow { site: Site, task: Task, spelling: Spelling, day: Day }
-pub data ClosureRow { site: Site, spelling: Spelling, bars: Barred, first: Day, length: Length }
-pub data HolidayRow { first: Day, days: SmallCount }
-pub data SiteRow { site: Site, spelling: Spelling }
+pub data EstateCompletion { site: Site, task: Task, spelling: Spelling, day: Day }
+type EstateClosure = ClosureSketch<SpelledSite, last_day, 40>
+type EstateHoliday = HolidaySketch<last_day, 3>
+pub data SpelledSite { site: Site, spelling: Spelling }
 
-type Rules = List<RuleRow> where it.size <= 10
-type Completions = List<DoneRow> where it.size <= 8
-type Closures = List<ClosureRow> where it.size <= 8
-type Holidays = List<HolidayRow> where it.size <= 6
-pub type SiteRows = List<SiteRow> where it.size <= 6
+type Rules = List<EstateRule> where it.size <= 10
+type Completions = List<EstateCompletion> where it.size <= 8
+type Closures = List<EstateClosure> where it.size <= 8
+type Holidays = List<EstateHoliday> where it.size <= 6
+pub type SpelledSites = List<SpelledSite> where it.size <= 6
 
 pub data Estate {
   rule_rows: Rules,
   completions: Completions,
   closures: Closures,
   holiday_rows: Holidays,
-  start: Length,
-  hidden_days: Length?,
+  start: UpTo<40>,
+  hidden_days: UpTo<40>?,
   shown_days: Day,
 }
 
@@ -82,12 +76,12 @@ pub fn Estate.from(self) -> Date { on(@start + (@hidden_days else 0)) }
 pub fn Estate.through(self) -> Date { on(@start + (@hidden_days else 0) + @shown_days) }
 
 // The command refuses a second rule for a task, so only the first one is written.
-pub fn Estate.rules(self) -> List<RuleRow> {
+pub fn Estate.rules(self) -> List<EstateRule> {
   var seen = Set<(Site, Task)>()
   @rule_rows.filter(row => seen.add((row.site, row.task)))
 }
 
-pub fn Estate.last_done(self, rule: RuleRow) -> Date? {
+pub fn Estate.last_done(self, rule: EstateRule) -> Date? {
   rows = @completions.filter(row => {
     row.site == rule.site and row.task == rule.task and row.day <= @start
   })
@@ -95,49 +89,24 @@ pub fn Estate.last_done(self, rule: RuleRow) -> Date? {
   rows.map(row => on(row.day)).max()
 }
 
-pub fn Estate.holidays(self) -> List<Holiday> {
-  @holiday_rows.map(row => Holiday { first: on(row.first), last: on(row.first + row.days - 1) })
-}
+pub fn Estate.holidays(self) -> List<Holiday> { @holiday_rows.map(row => row.holiday()) }
 
 // The model is given each site under one name, whatever the files call it.
-pub fn RuleRow.rule(self) -> Rule {
-  Rule {
-    site: name_of(@site.name),
-    task: name_of(@task.name),
-    work: @work,
-    repeat: @repeat,
-    interval: @interval(),
-    first: on(@first),
-    season: @working_season(),
-    work_days: @work_days else every_day,
-    min_gap: @gap.days(@interval()),
-  }
+pub fn EstateRule.rule(self) -> Rule {
+  @sketch.rule(@site.name, @task.name, on(@first), season_of(@season.cell))
 }
 
 pub fn Estate.modeled_closures(self) -> List<Closure> {
-  @closures.map(span => {
-    Closure {
-      site: name_of(span.site.name),
-      bars: span.bars,
-      first: on(span.first),
-      last: on(span.last()),
-    }
-  })
+  @closures.map(row => row.closure(row.at.site.name))
 }
 
-pub fn Estate.modeled(self, row: RuleRow) -> Schedule {
+pub fn Estate.modeled(self, row: EstateRule) -> Schedule {
   model(row.rule(), @last_done(row), @modeled_closures(), @today(), @through(), @holidays())
 }
 
-pub fn RuleRow.printed_cells(self) -> List<Text> {
-  [@site.spelled(@spelling), @task.spelled(@spelling), @work.name]
+pub fn EstateRule.printed_cells(self) -> List<Text> {
+  [@site.spelled(@spelling), @task.spelled(@spelling), @sketch.work.name]
 }
-
-pub fn RuleRow.interval(self) -> Interval { Interval { count: @count, unit: @unit } }
-
-pub fn RuleRow.working_season(self) -> Season { season_of(@season.cell) }
-
-pub fn ClosureRow.last(self) -> Int { @first + @length }
 
 // The name as it's printed, which is without any padding.
 pub fn Site.spelled(self, spelling: Spelling) -> Str {
@@ -167,12 +136,14 @@ fn name_cells(site: Site, task: Task, spelling: Spelling) -> Text {
 }
 
 fn Estate.rules_file(self) -> Text {
-  var text = "site,task,work,repeat,interval,first,season,work_days,min_gap\n"
+  var text = "{rules_header},work_days,min_gap\n"
   for row in @rules() {
-    text += "{name_cells(row.site, row.task, row.spelling)},{row.work.name},{row.repeat.name},"
-    text += "{row.count} {row.unit.name}s,{on(row.first)},{row.season.cell},"
-    text += "{row.work_days.map(days => "{days}") else ""},"
-    text += if row.gap is :blank { "\n" } else { "{row.gap.days(row.interval())}\n" }
+    sketch = row.sketch
+    text += "{name_cells(row.site, row.task, row.spelling)},"
+    text += "{sketch.work.name},{sketch.repeat.name},"
+    text += "{sketch.count} {sketch.unit.name}s,{on(row.first)},{row.season.cell},"
+    text += "{sketch.work_days.map(days => "{days}") else ""},"
+    text += if sketch.gap is :blank { "\n" } else { "{sketch.min_gap()}\n" }
   }
 
   text
@@ -190,8 +161,9 @@ fn Estate.done_file(self) -> Text {
 fn Estate.closures_file(self) -> Text {
   var text = "site,bars,first,last\n"
   for row in @closures {
-    site = cell(row.site.spelled(row.spelling), row.spelling)
-    text += "{site},{row.bars.name},{on(row.first)},{on(row.last())}\n"
+    site = cell(row.at.site.spelled(row.at.spelling), row.at.spelling)
+    closure = row.closure(row.at.site.name)
+    text += "{site},{closure.bars.name},{closure.first},{closure.last}\n"
   }
 
   text
@@ -204,7 +176,7 @@ fn Estate.days_off_file(self) -> Text {
   text
 }
 
-pub fn sites_file(rows: [SiteRow]) -> Text {
+pub fn sites_file(rows: [SpelledSite]) -> Text {
   var text = "site\n"
   for row in rows {
     text += "{cell(row.site.spelled(row.spelling), row.spelling)}\n"
@@ -229,7 +201,7 @@ pub fn Estate.arguments(self, from: Date? = none) -> Text {
   arguments
 }
 
-pub fn only_options(chosen: [SiteRow]) -> Text {
+pub fn only_options(chosen: [SpelledSite]) -> Text {
   chosen.map(row => " --only \"{row.site.spelled(row.spelling)}\"").join("")
 }
 

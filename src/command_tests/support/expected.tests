@@ -1,22 +1,23 @@
 // The slow model of the whole command: what it should print for a generated estate. It builds on
 // the model of one task, and shares no logic with the code that it checks.
 import time { Date }
-import /src/recurrence/model { advance, is_in_season, on, out_of_season_from, settles }
-import ./estate { Estate, RuleRow, Site, SiteRow }
+import /src/recurrence/examples { on }
+import /src/recurrence/model { advance, is_in_season, out_of_season_from, settles }
+import ./estate { Estate, EstateRule, Site, SpelledSite }
 
 // Lists what falls due, given only the rule, the work that was done and the days of the visits.
-pub fn dates_due(estate: Estate, rule: RuleRow, visit_days: [Date]) -> List<Date> {
-  done = estate.last_done(rule)
-  (modeled, closures, holidays) = (rule.rule(), estate.modeled_closures(), estate.holidays())
+pub fn dates_due(estate: Estate, row: EstateRule, visit_days: [Date]) -> List<Date> {
+  done = estate.last_done(row)
+  (rule, closures, holidays) = (row.rule(), estate.modeled_closures(), estate.holidays())
   dates = match rule.repeat {
     :fixed => List
-      .filled_by(200, times => advance(on(rule.first), rule.interval(), times))
+      .filled_by(200, times => advance(rule.first, rule.interval, times))
       .filter(due => {
-        is_settled = done is some(day) and settles(modeled, closures, holidays, day, due)
-        is_in_season(rule.working_season(), due) and not is_settled
+        is_settled = done is some(day) and settles(rule, closures, holidays, day, due)
+        is_in_season(rule.season, due) and not is_settled
       })
-    :after_done => [done.map(day => advance(day, rule.interval(), 1)) else on(rule.first)]
-      + visit_days.map(day => advance(day, rule.interval(), 1))
+    :after_done => [done.map(day => advance(day, rule.interval, 1)) else rule.first]
+      + visit_days.map(day => advance(day, rule.interval, 1))
   }
 
   dates.filter(due => due <= estate.through())
@@ -62,9 +63,10 @@ fn joined(dates: [Date]) -> Text { dates.map(day => "{day}").join(", ") }
 
 pub fn expected_warnings(estate: Estate, shown: [Site] = Site.all) -> Text {
   var warnings = List<Text>()
-  for at, row in estate.closures {
+  closed_sites = estate.closures.map(closure => closure.at)
+  for at, row in closed_sites {
     is_known = estate.rules().any(rule => rule.site == row.site)
-    if not is_known and estate.closures[..at].all(earlier => earlier.site != row.site) {
+    if not is_known and closed_sites[..at].all(earlier => earlier.site != row.site) {
       warnings.push("{row.site.spelled(row.spelling)} has a closure, but no rule names that site")
     }
   }
@@ -95,7 +97,7 @@ pub fn expected_warnings(estate: Estate, shown: [Site] = Site.all) -> Text {
 }
 
 // Has a line for each site in `rows` that isn't listed, as that file first spells it.
-pub fn expected_refusals(file: Str, rows: [SiteRow], listed: [SiteRow]) -> Text {
+pub fn expected_refusals(file: Str, rows: [SpelledSite], listed: [SpelledSite]) -> Text {
   var lines = ""
   for at, row in rows {
     if (listed + rows[..at]).all(other => other.site != row.site) {

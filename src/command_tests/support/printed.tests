@@ -1,7 +1,7 @@
 // Reads the command's output back, as a person would.
 import time { Date }
 import /src/recurrence/examples { date }
-import ./estate { RuleRow }
+import ./estate { EstateRule }
 
 // Columns are at least two spaces apart, and no generated name has two spaces in a row.
 pub fn printed_rows(stdout: Str) -> List<List<Text>> {
@@ -13,7 +13,7 @@ pub fn printed_rows(stdout: Str) -> List<List<Text>> {
 // One task's line, as a reader takes it. A line with no date is in the waiting list.
 pub data PrintedLine { date: Date?, due_dates: List<Date> }
 
-pub fn lines_of(rule: RuleRow, stdout: Str) -> List<PrintedLine> {
+pub fn lines_of(rule: EstateRule, stdout: Str) -> List<PrintedLine> {
   names = rule.printed_cells()
   var lines = List<PrintedLine>()
   for row in printed_rows(stdout) {
