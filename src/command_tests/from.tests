@@ -1,10 +1,11 @@
 // `--from` hides earlier visits, but never overdue work.
 import server/scenarios { CommandResult }
-import ./support/estate { Estate, SpelledSites, only_options }
+import ./support/estate { Estate }
 import ./support/expected { dates_due }
 import ./support/files { Files, rules_file }
 import ./support/printed { lines_of }
 import ./support/samples { demo, meadow, meadow_paths }
+import ./support/spellings { SpelledSites, only_options }
 
 test "--from hides earlier visits without making them overdue" with scenarios {
   expect demo.run("rules done closures --today 2027-03-10 --from 2027-03-20 --through 2027-03-28")

@@ -1,11 +1,12 @@
 // One crew's sheet, which `--only` chooses.
 import server/scenarios { CommandResult }
 import /src/sheets { rules_header }
-import ./support/estate { Estate, SpelledSite, SpelledSites, Spelling, only_options }
+import ./support/estate { Estate }
 import ./support/expected { expected_rows, expected_warnings }
 import ./support/files { Files, refused }
 import ./support/printed { lines_of, printed_rows }
 import ./support/samples { april }
+import ./support/spellings { SpelledSite, SpelledSites, Spelling, only_options }
 
 const four_sites_rules = """
   site,task,work,repeat,interval,first,season
@@ -185,7 +186,7 @@ test "a choice is refused just if no rule is at one of its sites" (
   for at, row in chosen {
     is_known = estate.rules().any(rule => rule.site == row.site)
     if not is_known and chosen[..at].all(earlier => earlier.site != row.site) {
-      stderr += "seasonal: --only: no rule is at {row.site.spelled(row.spelling)}\n"
+      stderr += "seasonal: --only: no rule is at {row.site.forms.spelled(row.spelling)}\n"
     }
   }
 

@@ -158,7 +158,7 @@ test "recording a visit on its day leaves the task's later lines as they were" (
     if days.is_empty() { continue }
     at = Int(choice) % days.size
     arguments = estate.arguments().replace("--today {estate.today()}", "--today {days[at]}")
-    done = "{estate.files().done}\"{rule.site.usual}\",{rule.task.usual},{days[at]}"
+    done = "{estate.files().done}\"{rule.site.forms.usual}\",{rule.task.forms.usual},{days[at]}"
     after = Files { ..estate.files(), done }.run(arguments)
     expect after.exit_code == 0 and lines_of(rule, after.stdout) == lines[at + 1..]
   }

@@ -1,9 +1,10 @@
 // The list of sites that `--sites` gives.
 import server/scenarios { CommandResult }
-import ./support/estate { Estate, Site, SpelledSite, SpelledSites, Spelling, sites_file }
+import ./support/estate { Estate }
 import ./support/expected { expected_refusals }
 import ./support/files { Files, refused, rules_file }
 import ./support/samples { april, demo, march }
+import ./support/spellings { Site, SpelledSite, SpelledSites, Spelling, sites_file }
 
 // The rules for mowing Paths at one site and Banks at another.
 fn two_rules(paths_site: Str, banks_site: Str) -> Text {

@@ -11,23 +11,9 @@ import /src/recurrence/schedule { Schedule }
 import /src/recurrence/sketches { ClosureSketch, HolidaySketch, RuleSketch, UpTo }
 import /src/sheets { rules_header }
 import ./files { Files }
+import ./spellings { Site, SpelledSite, Spelling, Task }
 
-// There are few sites, tasks and days, so that records often meet. One site's name begins
-// another's.
-pub table Site | usual: Str       | capitals: Str    | split_accent: Str  | pasted: Str {
-  meadow       | "Pr\u{e9}"       | "PR\u{c9}"       | "pre\u{301}"       | "Pr\u{e9}\u{200b}"
-  east_meadow  | "Pr\u{e9}, east" | "PR\u{c9}, EAST" | "pre\u{301}, east" | "Pr\u{e9},\u{a0} east"
-  pond         | "L'\u{e9}tang"   | "L'\u{c9}TANG"   | "l'e\u{301}tang"   | "L\u{2019}\u{e9}tang"
-}
-
-pub table Task | usual: Str     | capitals: Str  | split_accent: Str | pasted: Str {
-  paths        | "All\u{e9}es"  | "ALL\u{c9}ES"  | "alle\u{301}es"   | "Al\u{ad}l\u{e9}es"
-  fences       | "Cl\u{f4}ture" | "CL\u{d4}TURE" | "clo\u{302}ture"  | "\u{feff}Cl\u{f4}ture"
-}
-
-pub type Spelling = usual | capitals | split_accent | padded | pasted
-
-// The days start on 2027-12-29, and take in a new year and a leap day.
+// There are few days, so that records often meet, but they take in a new year and a leap day.
 const last_day = 70
 
 pub type Day = UpTo<last_day>
@@ -51,13 +37,10 @@ pub data EstateRule {
 pub data EstateCompletion { site: Site, task: Task, spelling: Spelling, day: Day }
 type EstateClosure = ClosureSketch<SpelledSite, last_day, 40>
 type EstateHoliday = HolidaySketch<last_day, 3>
-pub data SpelledSite { site: Site, spelling: Spelling }
-
 type Rules = List<EstateRule> where it.size <= 10
 type Completions = List<EstateCompletion> where it.size <= 8
 type Closures = List<EstateClosure> where it.size <= 8
 type Holidays = List<EstateHoliday> where it.size <= 6
-pub type SpelledSites = List<SpelledSite> where it.size <= 6
 
 pub data Estate {
   rule_rows: Rules,
@@ -105,34 +88,11 @@ pub fn Estate.modeled(self, row: EstateRule) -> Schedule {
 }
 
 pub fn EstateRule.printed_cells(self) -> List<Text> {
-  [@site.spelled(@spelling), @task.spelled(@spelling), @sketch.work.name]
-}
-
-// The name as it's printed, which is without any padding.
-pub fn Site.spelled(self, spelling: Spelling) -> Str {
-  match spelling {
-    :usual | :padded => @usual
-    :capitals => @capitals
-    :split_accent => @split_accent
-    :pasted => @pasted
-  }
-}
-
-pub fn Task.spelled(self, spelling: Spelling) -> Str {
-  match spelling {
-    :usual | :padded => @usual
-    :capitals => @capitals
-    :split_accent => @split_accent
-    :pasted => @pasted
-  }
-}
-
-fn cell(name: Str, spelling: Spelling) -> Text {
-  if spelling is :padded { "\" {name}\u{a0}\"" } else { "\"{name}\"" }
+  [@site.forms.spelled(@spelling), @task.forms.spelled(@spelling), @sketch.work.name]
 }
 
 fn name_cells(site: Site, task: Task, spelling: Spelling) -> Text {
-  "{cell(site.spelled(spelling), spelling)},{cell(task.spelled(spelling), spelling)}"
+  "{site.forms.cell(spelling)},{task.forms.cell(spelling)}"
 }
 
 fn Estate.rules_file(self) -> Text {
@@ -161,7 +121,7 @@ fn Estate.done_file(self) -> Text {
 fn Estate.closures_file(self) -> Text {
   var text = "site,bars,first,last\n"
   for row in @closures {
-    site = cell(row.at.site.spelled(row.at.spelling), row.at.spelling)
+    site = row.at.site.forms.cell(row.at.spelling)
     closure = row.closure(row.at.site.name)
     text += "{site},{closure.bars.name},{closure.first},{closure.last}\n"
   }
@@ -172,15 +132,6 @@ fn Estate.closures_file(self) -> Text {
 fn Estate.days_off_file(self) -> Text {
   var text = "first,last\n"
   for holiday in @holidays() { text += "{holiday.first},{holiday.last}\n" }
-
-  text
-}
-
-pub fn sites_file(rows: [SpelledSite]) -> Text {
-  var text = "site\n"
-  for row in rows {
-    text += "{cell(row.site.spelled(row.spelling), row.spelling)}\n"
-  }
 
   text
 }
@@ -199,10 +150,6 @@ pub fn Estate.arguments(self, from: Date? = none) -> Text {
   if from is some(day) { arguments += " --from {day}" }
   if not @holidays().is_empty() { arguments += " --days-off off" }
   arguments
-}
-
-pub fn only_options(chosen: [SpelledSite]) -> Text {
-  chosen.map(row => " --only \"{row.site.spelled(row.spelling)}\"").join("")
 }
 
 // Runs the command, which has to accept the estate.

@@ -3,7 +3,8 @@
 import time { Date }
 import /src/recurrence/examples { on }
 import /src/recurrence/model { advance, is_in_season, out_of_season_from, settles }
-import ./estate { Estate, EstateRule, Site, SpelledSite }
+import ./estate { Estate, EstateRule }
+import ./spellings { Site, SpelledSite }
 
 // Lists what falls due, given only the rule, the work that was done and the days of the visits.
 pub fn dates_due(estate: Estate, row: EstateRule, visit_days: [Date]) -> List<Date> {
@@ -67,14 +68,15 @@ pub fn expected_warnings(estate: Estate, shown: [Site] = Site.all) -> Text {
   for at, row in closed_sites {
     is_known = estate.rules().any(rule => rule.site == row.site)
     if not is_known and closed_sites[..at].all(earlier => earlier.site != row.site) {
-      warnings.push("{row.site.spelled(row.spelling)} has a closure, but no rule names that site")
+      site = row.site.forms.spelled(row.spelling)
+      warnings.push("{site} has a closure, but no rule names that site")
     }
   }
 
   for at, row in estate.completions {
     if not shown.has(row.site) { continue }
     job = (row.site, row.task)
-    record = "{row.task.spelled(row.spelling)} at {row.site.spelled(row.spelling)}"
+    record = "{row.task.forms.spelled(row.spelling)} at {row.site.forms.spelled(row.spelling)}"
     is_known = estate.rules().any(rule => (rule.site, rule.task) == job)
     is_first = estate.completions[..at].all(earlier => (earlier.site, earlier.task) != job)
     if not is_known and is_first {
@@ -89,7 +91,7 @@ pub fn expected_warnings(estate: Estate, shown: [Site] = Site.all) -> Text {
   for row in estate.rules() {
     if not shown.has(row.site) { continue }
     from = out_of_season_from(row.rule(), estate.today()) else continue
-    job = "{row.task.spelled(row.spelling)} at {row.site.spelled(row.spelling)}"
+    job = "{row.task.forms.spelled(row.spelling)} at {row.site.forms.spelled(row.spelling)}"
     warnings.push("{job} has no date in season in the four years from {from}")
   }
 
@@ -101,7 +103,8 @@ pub fn expected_refusals(file: Str, rows: [SpelledSite], listed: [SpelledSite]) 
   var lines = ""
   for at, row in rows {
     if (listed + rows[..at]).all(other => other.site != row.site) {
-      lines += "seasonal: {file}: {row.site.spelled(row.spelling)} isn't in the list of sites\n"
+      site = row.site.forms.spelled(row.spelling)
+      lines += "seasonal: {file}: {site} isn't in the list of sites\n"
     }
   }
 
