@@ -15,32 +15,22 @@
 12. A calendar is printed only if every row of every file that is used was read as a row of its own. So a file with a line break in any cell is refused.
 
 ## Other rules that a user would notice
-- If a site reopens after the season ends, the work waits for the first allowed day of a later season.
-- Work that was due before today and isn't recorded as done is overdue. It is deferred and merged just like work that a closure held up.
 - An `after_done` rule misses one date in a closure, however long, since its next date only exists once the job is done.
-- Both ends of a closure are closed, and the site reopens the day after.
-- A fixed rule keeps its beat through the winter. Its dates outside the season are never due, and aren't made up.
-- An `after_done` date that falls outside the season waits for the season to begin.
-- Doing a job settles everything that was due up to that day. A fixed job's latest completion also settles a later date, if the first allowed day from that date on, even one before today, is fewer than `min_gap` days after the completion. A settled date is printed nowhere.
 - Once an `after_done` job has been done, its `first` date no longer matters.
 - A fixed rule with no completions is overdue for all of its dates since `first`.
 - Future visits are planned as if each is made on its day.
 - Unless its rule has `work_days` or a `min_gap`, a deferred visit can fall on any day of the week, and as close as a day to the next regular visit.
-- If dates join a visit that is after `--through`, those up to `--through` are listed as still waiting.
 - In a month that is too short, a monthly or yearly date is the month's last day. A fixed rule then returns to its own day.
-- A closure covers only the dates that it gives, and doesn't repeat each year.
-- A completion counts even if its day isn't an allowed one. One dated after today is ignored, with a warning.
-- A closure at a site that has no rule, or a completion of a task that has none, gives a warning on standard error. The calendar is still printed, and the exit code is 0. With `--sites`, such a closure is refused unless its site is listed. If a warning can't be written, no calendar is printed.
+- A completion counts even if its day isn't an allowed one.
+- If a warning can't be written, no calendar is printed.
 - The warnings about rules with no date in season come last, one for each such rule, in the rules' order. Closures, completions, `--from` and `--through` make no difference to them, and an `after_done` rule never gets one.
 - A rule has no dates after the year 9999, so one with none left before then gets no such warning.
+- Of several kinds of fault, only the first is reported. The dates come first, then each file in turn (rules, done, closures, days off and sites), then unlisted sites, two rules for one task, and the `--only` names.
 - Unlisted sites are named one to a line, as their file first spells them: the rules' first, and then the closures'. No warnings are printed with them.
-- With `--only`, a warning about a completion is printed only if the completion names a chosen site. So one whose site is misspelled is warned of only in the whole calendar.
-- Each `--only` name that no rule is at gets one line, as it was first typed, and in the options' order. Being in the list of sites, a closure or a completion isn't enough. No warnings are printed with those lines, and a fault in the files is reported in their place.
+- Each `--only` name that no rule is at gets one line, as it was first typed, and in the options' order. Being in the list of sites, a closure or a completion isn't enough. No warnings are printed with those lines.
 - A closure that bars only work which its site doesn't have gives no warning.
 - Spaces at either end of a name don't count. A dash is any character that Unicode calls one, which takes in the minus signs. A name with nothing visible in it is blank.
-- Visits on the same day are in the order of their rules.
-- Before `--from`, only a visit that replaces a date before today is printed. That task's later visits are hidden as usual, and so is work that is only due today.
-- `--days-off` and `--only` add up. If any other option is repeated, its last value is used, so an earlier `--sites` file isn't read.
+- If any option but `--days-off` or `--only` is repeated, its last value is used, so an earlier `--sites` file isn't read.
 - `--from` can't be before today, and `--through` can't be before the calendar's first day.
 - A `min_gap` of 5 may also be written as `5.0` or `+5`.
-- CSV columns can be in any order, and extra ones are ignored. A row whose cells are all empty is skipped, so in the list of sites it isn't a blank name.
+- CSV columns can be in any order. A row whose cells are all empty is skipped, so in the list of sites it isn't a blank name.
