@@ -1,6 +1,6 @@
 // Cuts the estate's output down to the sites that `--only` chooses. The whole estate is checked and
 // planned first, so a choice can't move a date or hide a fault. Choosing no site keeps them all.
-import ./recurrence/calendar { Calendar }
+import ./recurrence/calendar { Calendar, entries_come_from_tasks }
 import ./recurrence/matching { has_site, is_among, unknown_names }
 import ./recurrence/name { Name }
 import ./recurrence/rule { Rule }
@@ -60,6 +60,9 @@ pub proof fn a_crew_gets_just_its_own_entries(chosen: [Name], whole: Calendar) {
   claim every entry in calendar_for(chosen, whole).entries() {
     is_shown(entry.rule.site, chosen) and whole.entries().has(entry)
   }
+
+  entries_come_from_tasks(whole)
+  entries_come_from_tasks(calendar_for(chosen, whole))
 }
 
 // `sheet` has the chosen sites' tasks, unchanged and in their order, and no others.

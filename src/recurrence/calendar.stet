@@ -10,7 +10,7 @@ import ./guarantees {
   only_the_allowed_days_matter,
 }
 import ./job { Job }
-import ./matching { TaskKey, compute_task_key, task_key }
+import ./matching { TaskKey, compute_task_key, has_task, task_key }
 import ./name { Name }
 import ./rule { Rule }
 import ./schedule { Schedule, Visit, plan_job }
@@ -124,7 +124,7 @@ spec fn task_by_task(tasks: [PlannedTask]) -> [Entry] {
   tasks.flat_map(task => task.schedule.visits.map(visit => Entry { rule: task.rule, visit }))
 }
 
-spec fn is_from(task: PlannedTask, entry: Entry) -> Bool {
+pub spec fn is_from(task: PlannedTask, entry: Entry) -> Bool {
   entry.rule == task.rule and task.schedule.visits.has(entry.visit)
 }
 
@@ -147,7 +147,10 @@ fn refuse_duplicates(rules: [Rule]) {
   claim fails == has_duplicate(rules)
 
   var seen = Set<TaskKey>()
-  for rule in rules {
+  for at, rule in rules {
+    invariant not has_duplicate(rules[..at])
+    invariant every key: TaskKey { seen.has(key) == has_task(rules[..at], key) }
+
     if not seen.add(compute_task_key(rule.site, rule.task)) {
       fail DuplicateTask { site: rule.site, task: rule.task }
     }

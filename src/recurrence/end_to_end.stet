@@ -89,6 +89,17 @@ pub proof fn no_task_has_two_entries_on_a_day(records: Records, today: Date, thr
   if records.calendar(today, through) returns calendar { bookings_are_distinct(calendar.tasks) }
 }
 
+// An entry is listed if and only if it's one of some task's visits.
+pub proof fn entries_come_from_tasks(calendar: Calendar) {
+  claim every entry: Entry {
+    calendar.entries().has(entry) == any task in calendar.tasks { is_from(task, entry) }
+  }
+
+  prove every entry: Entry {
+    task_by_task(calendar.tasks).has(entry) == any task in calendar.tasks { is_from(task, entry) }
+  }
+}
+
 spec fn booking(entry: Entry) -> (TaskKey, Date) {
   (task_key(entry.rule.site, entry.rule.task), entry.visit.date)
 }
