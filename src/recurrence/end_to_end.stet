@@ -94,10 +94,6 @@ pub proof fn entries_come_from_tasks(calendar: Calendar) {
   claim every entry: Entry {
     calendar.entries().has(entry) == any task in calendar.tasks { is_from(task, entry) }
   }
-
-  prove every entry: Entry {
-    task_by_task(calendar.tasks).has(entry) == any task in calendar.tasks { is_from(task, entry) }
-  }
 }
 
 spec fn booking(entry: Entry) -> (TaskKey, Date) {

@@ -136,14 +136,11 @@ pub proof fn only_the_allowed_days_matter(
 
   claim keeps_promises(schedule, other, last_done, today, through)
 
-  // Each term that is built on `is_allowed` then agrees too. The prover has to be told so, since
-  // the first two are opaque, and the last is built on one of them.
+  // These two are built on `is_allowed`, but they're opaque, so the prover has to be told.
   prove every day: Date { is_too_close(job, day) == is_too_close(other, day) }
   prove every day: Date {
     is_done_early(job, last_done, day) == is_done_early(other, last_done, day)
   }
-
-  prove every day: Date { can_work(job, today, day) == can_work(other, today, day) }
 }
 
 // A gap is no longer than the interval, so a regular visit is never too close to the next.

@@ -28,6 +28,8 @@ pub proof fn visits_keep_their_gap(
       span_is_long_enough(job.rule.interval, done, due)
     } else {
       prove not is_done_early(job, last_done, due)
+
+      // Otherwise the previous visit would have joined this one.
       prove if at > 0 { not is_too_close(job, done) }
       prove not comes_too_soon(job, done, due)
     }
@@ -78,7 +80,7 @@ pub proof fn another_end_changes_no_visit(
 
   spec twin = other.visits[at]
   prove twin.due_dates.has(twin.due_dates[0])
-  prove can_work(job, today, twin.date)
+  prove can_work(job, today, twin.date)  // So `visit` can't have waited past it.
   prove if visit.date <= twin.date {
     twin.due_dates.has(due)
   } else {
